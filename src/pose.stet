@@ -1,0 +1,25 @@
+// Where the bridge is. It turns about a fixed pivot at the terminal, and its tunnel ends in a round
+// cab. Every length in this program is in millimeters.
+
+pub type Degrees = Decimal(2)
+
+// The tunnel's angle. At 0 it points straight out from the terminal, and it grows to the left.
+pub type Swing = Degrees where -90 <= it <= 90
+
+// The distance from the pivot to the middle of the cab.
+pub type Reach = Int where 12_000 <= it <= 45_000
+
+// The height of the cab's floor above the ground.
+pub type Height = Int where 2000 <= it <= 6000
+
+pub data Pose { swing: Swing, reach: Reach, height: Height }
+
+pub const shortest_reach = 12_000
+pub const pivot_height = 4000
+pub const parked = Pose { swing: 0, reach: shortest_reach, height: pivot_height }
+
+// The floor's slope as a percentage, which is positive if it rises toward the cab.
+pub fn Pose.slope_percent(self) -> F64 { 100.0 * F64(@height - pivot_height) / F64(@reach) }
+
+expect parked.slope_percent() == 0.0
+expect Pose { swing: 0, reach: 20_000, height: 3000 }.slope_percent() == -5.0

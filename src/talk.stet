@@ -1,0 +1,45 @@
+// Handles one connection: it reads each line, and sends the reply.
+import net
+import tasks
+import server/listener
+import ./pose
+import ./protocol { Request }
+
+const max_line_size = 256
+
+pub const options: listener.Options = listener.Options {
+  // A caller may have nothing to say for as long as the bridge takes to move.
+  idle_timeout: 15m,
+  read_timeout: 60s,
+  shutdown_timeout: 4s,
+  limits: tasks.Limits { cpu: :per_slice(10s), memory: 16 << 20 },
+}
+
+pub fn handle_connection(edit connection: listener.Connection) {
+  loop {
+    connection.mark_idle()
+    line = connection.read_line(max_line_size).utf8_lossy()
+    if line.is_blank() { continue }
+    request = protocol.parse(line) catch bad {
+      :usage(form) = bad else return connection.send("error unknown_command: goodbye\n")
+      connection.send("error usage: {form}\n")
+      continue
+    }
+
+    connection.send("{answer(request)}\n")
+  }
+}
+
+fn answer(request: Request) -> Text {
+  match request {
+    :status => "ok {protocol.describe_pose(pose.parked)}"
+  }
+}
+
+pub fn send_goodbye(socket: net.Conn, reason: listener.EndReason) {
+  match reason {
+    :full => _ = Net.write(socket, "error full: too many callers\n")
+    :too_long => _ = Net.write(socket, "error too_long: goodbye\n")
+    :draining | :idle | :stopped(_) | :closed | :aborted => {}
+  }
+}
