@@ -1,8 +1,11 @@
 // These tests run the real main on a simulated network and clock.
 import server/scenarios { checkpoint, send_sigterm, write_bytes }
+import ./samples
+
+const arguments: [Str; 4] = ["--listen", "127.0.0.1:8090", "--fleet", "fleet.json"]
 
 fn with_server(scenario: fn()) {
-  scenarios.run(main, settings: ["--listen", "127.0.0.1:8090"], scenario)
+  scenarios.run(main, settings: arguments, files: [("fleet.json", samples.fleet_file)], scenario)
 }
 
 // Sends a line on the named connection, which stays open, and returns the lines that come back.
@@ -13,6 +16,12 @@ fn ask(connection: Str, line: Str) -> Text {
 test "the bridge starts parked" with scenarios {
   with_server(() => {
     expect ask("a", "status") == "ok swing=0.00 reach=12000 height=4000 slope=0.00"
+  })
+}
+
+test "the fleet lists each aircraft with its doors" with scenarios {
+  with_server(() => {
+    expect ask("a", "fleet") == "ok A320=L1,L4 B789=L1,L2 E175=L1"
   })
 }
 

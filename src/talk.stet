@@ -2,6 +2,7 @@
 import net
 import tasks
 import server/listener
+import ./fleet { Outline }
 import ./pose
 import ./protocol { Request }
 
@@ -15,7 +16,7 @@ pub const options: listener.Options = listener.Options {
   limits: tasks.Limits { cpu: :per_slice(10s), memory: 16 << 20 },
 }
 
-pub fn handle_connection(edit connection: listener.Connection) {
+pub fn handle_connection(edit connection: listener.Connection, outlines: [Outline]) {
   loop {
     connection.mark_idle()
     line = connection.read_line(max_line_size).utf8_lossy()
@@ -26,12 +27,13 @@ pub fn handle_connection(edit connection: listener.Connection) {
       continue
     }
 
-    connection.send("{answer(request)}\n")
+    connection.send("{answer(request, outlines)}\n")
   }
 }
 
-fn answer(request: Request) -> Text {
+fn answer(request: Request, outlines: [Outline]) -> Text {
   match request {
+    :fleet => "ok {protocol.describe_fleet(outlines)}"
     :status => "ok {protocol.describe_pose(pose.parked)}"
   }
 }

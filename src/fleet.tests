@@ -1,0 +1,27 @@
+import ./samples
+
+// Returns why the sample fleet is rejected after an edit.
+fn complaint(old_text: Str, new_text: Str) -> Text {
+  _ = json.decode_strict<Fleet>(samples.fleet_file.replace(old_text, new_text)) catch e {
+    return "{e}"
+  }
+
+  "accepted"
+}
+
+test "the sill rises evenly as the cabin empties" {
+  door = samples.outline("B789").doors[0]
+  expect [door.sill(100), door.sill(75), door.sill(0)] == [4240, 4380, 4800]
+}
+
+test "a mistake in the fleet file is rejected" {
+  expect complaint("A320", "A-320") == "accepted"
+  expect complaint("A320", "A 320").contains("letters, digits or dashes")
+  expect complaint("A320", "B789").contains("a name of its own")
+  expect complaint("L2", "L1").contains("two doors with the same name")
+  expect complaint(`"aft": 5000`, `"aft": 1900`).contains("straight part")
+  expect complaint(`"aft": 29500`, `"aft": 36000`).contains("straight part")
+  expect complaint("3380", "1700").contains("sill_full")
+  expect complaint("[11200, 4550], [11200, 6950], ", "").contains("3 to 32 corners")
+  expect complaint("engines", "engine").contains("engine")
+}

@@ -1,0 +1,10 @@
+// Values that several modules' tests share.
+import json
+import ./fleet { Fleet, Outline }
+
+pub const fleet_file: [u8] = embed "../fleet.json"
+
+pub fn outline(name: Str) -> Outline {
+  outlines = json.decode_strict<Fleet>(fleet_file) catch e { panic("fleet.json: {e}") }
+  outlines.first_where(outline => outline.name == name) else panic("fleet.json has no {name}")
+}
