@@ -18,6 +18,8 @@ pub const shortest_reach = 12_000
 pub const pivot_height = 4000
 pub const parked = Pose { swing: 0, reach: shortest_reach, height: pivot_height }
 
+pub fn to_float(angle: Degrees) -> F64 { F64(angle.units) / 100.0 }
+
 // The floor's slope as a percentage, which is positive if it rises toward the cab.
 pub fn Pose.slope_percent(self) -> F64 { 100.0 * F64(@height - pivot_height) / F64(@reach) }
 

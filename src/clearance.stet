@@ -1,0 +1,51 @@
+// How close the bridge may come to an aircraft. The bridge stands on legs, so these rules go by the
+// ground plan alone, and it can't pass over a wing.
+import ./aircraft { Aircraft }
+import ./geometry { Point, Segment, origin }
+import ./pose { Pose }
+
+// The bridge is everything within this distance of the line from the pivot to the middle of the
+// cab.
+pub const bridge_radius = 1500.0
+
+const clearance = 1500.0  // around a wing or an engine
+const smallest_fuselage_gap = 20.0
+
+// Only the poses at each tick are checked. Half of the longest step covers the way between two.
+const step_margin = 25.0
+
+pub type Part = engine | wing | fuselage
+
+// The part of the aircraft that the bridge would be too close to.
+pub fn obstruction(aircraft: Aircraft?, at: Pose) -> Part? {
+  part_near(try aircraft, tunnel(at), bridge_radius)
+}
+
+pub fn is_clear(aircraft: Aircraft?, at: Pose) -> Bool { obstruction(aircraft, at) is none }
+
+// Whether the bridge, fully retracted, can swing to any angle. If so, it can always get back to its
+// parking place.
+pub fn leaves_room_to_swing(aircraft: Aircraft) -> Bool {
+  pivot = Segment { from: origin, to: origin }
+  part_near(aircraft, pivot, F64(pose.shortest_reach) + bridge_radius) is none
+}
+
+pub fn fuselage_gap(aircraft: Aircraft, at: Pose) -> F64 {
+  distance_to_skin(aircraft, tunnel(at)) - bridge_radius
+}
+
+fn tunnel(at: Pose) -> Segment {
+  Segment { from: origin, to: Point { x: F64(at.reach), y: 0.0 }.turned(pose.to_float(at.swing)) }
+}
+
+fn part_near(aircraft: Aircraft, line: Segment, radius: F64) -> Part? {
+  keep_out = radius + clearance + step_margin
+  if aircraft.engines.any(engine => line.distance_to_polygon(engine) < keep_out) { return :engine }
+  if aircraft.wings.any(wing => line.distance_to_polygon(wing) < keep_out) { return :wing }
+  if distance_to_skin(aircraft, line) < radius + smallest_fuselage_gap { return :fuselage }
+  none
+}
+
+fn distance_to_skin(aircraft: Aircraft, line: Segment) -> F64 {
+  line.distance_to_segment(aircraft.spine) - F64(aircraft.outline.width) / 2.0
+}
