@@ -5,6 +5,7 @@ import settings
 import tasks
 import server/listener
 import ./fleet { Fleet }
+import ./gate { Gate }
 import ./talk
 
 data Options is cli.Cli {
@@ -16,13 +17,15 @@ data Options is cli.Cli {
 fn main() {
   address = cli.read<Options>("bridge").listen
   outlines = settings.load(() => settings.read_json<Fleet>(cli.given<Options>().fleet.path()))
-  has_listened = listener.serve(
-    address.host,
-    address.port,
-    talk.options,
-    port => Console.line("listening on {address.line_with_port(port)}"),
-    connection => talk.handle_connection(edit connection, outlines),
-    talk.send_goodbye,
-  )
-  if not has_listened { tasks.quit(1) }
+  with Gate = gate.new() {
+    has_listened = listener.serve(
+      address.host,
+      address.port,
+      talk.options,
+      port => Console.line("listening on {address.line_with_port(port)}"),
+      connection => talk.handle_connection(edit connection, outlines),
+      talk.send_goodbye,
+    )
+    if not has_listened { tasks.quit(1) }
+  }
 }

@@ -1,4 +1,5 @@
 // These tests run the real main on a simulated network and clock.
+import tasks
 import server/scenarios { checkpoint, send_sigterm, write_bytes }
 import ./samples
 
@@ -13,6 +14,11 @@ fn ask(connection: Str, line: Str) -> Text {
   write_bytes(connection, "{line}\n", 1s).bytes().utf8_lossy().trim_end()
 }
 
+// Like `ask`, but it leaves out an error's explanation.
+fn verdict(connection: Str, line: Str) -> Text { ask(connection, line).cut(':').0 }
+
+const select_a320 = "select A320 15000 18000 0"
+
 test "the bridge starts parked" with scenarios {
   with_server(() => {
     expect ask("a", "status") == "ok swing=0.00 reach=12000 height=4000 slope=0.00"
@@ -22,6 +28,34 @@ test "the bridge starts parked" with scenarios {
 test "the fleet lists each aircraft with its doors" with scenarios {
   with_server(() => {
     expect ask("a", "fleet") == "ok A320=L1,L4 B789=L1,L2 E175=L1"
+  })
+}
+
+test "one aircraft is at the gate at a time, and every caller sees it" with scenarios {
+  with_server(() => {
+    expect ask("a", "depart") == "error no_aircraft: no aircraft is at the gate"
+    expect verdict("a", "select A380 15000 18000 0") == "error unknown_aircraft"
+    expect verdict("a", "select A320 5000 8000 0") == "error too_close"
+    expect ask("a", select_a320) == "ok"
+    expect ask("b", "status").contains("aircraft=A320 gap=15200")
+    expect verdict("b", "select E175 15000 18000 -1.5") == "error occupied"
+    expect ask("b", "depart") == "ok"
+    expect ask("b", "select E175 15000 18000 -1.5") == "ok"
+  })
+}
+
+test "of callers that select an aircraft at once, just one succeeds" with scenarios {
+  with_server(() => {
+    replies = simulate(only: [], () => tasks.map_index(3, i => verdict("{i}", select_a320)))
+    expect replies.sorted() == ["error occupied", "error occupied", "ok"]
+  })
+}
+
+test "a stop that's out of range or malformed is rejected" with scenarios {
+  with_server(() => {
+    for stop in ["200001 0 0", "0 -200001 0", "0 18000 180.01", "0 18000 0.001", "1.5 0 0", "0 0"] {
+      expect ask("a", "select A320 {stop}") == "error usage: select AIRCRAFT X Y SKEW"
+    }
   })
 }
 

@@ -1,8 +1,11 @@
 // The words on the wire: how a line is read as a request, and how replies are written.
-import ./fleet { Outline }
-import ./pose { Pose }
+import ./aircraft { Coordinate, Skew, Stop }
+import ./bridge { Bridge, Command }
+import ./clearance
+import ./fleet { Name, Outline }
+import ./pose { Degrees, Pose }
 
-pub type Request = fleet | status
+pub type Request = fleet | status | command(Command)
 
 // An unknown command ends the connection, since the client may be speaking some other protocol.
 pub type BadLine = unknown_command | usage(Text)
@@ -10,6 +13,8 @@ pub type BadLine = unknown_command | usage(Text)
 table Verb | form: Str {
   fleet    | "fleet"
   status   | "status"
+  select   | "select AIRCRAFT X Y SKEW"
+  depart   | "depart"
 }
 
 pub fn parse(line: Str) -> Request fails BadLine {
@@ -22,7 +27,23 @@ fn parse_words(words: [Str]) -> Request? {
   match words {
     ["fleet"] => :fleet
     ["status"] => :status
+    else => :command(try parse_command(words))
+  }
+}
+
+fn parse_command(words: [Str]) -> Command? {
+  match words {
+    ["select", name, x, y, skew] => :select(try Name.of(name), try parse_stop(x, y, skew))
+    ["depart"] => :depart
     else => none
+  }
+}
+
+fn parse_stop(x: Str, y: Str, skew: Str) -> Stop? {
+  Stop {
+    x: try Coordinate.of(try x.to_int()),
+    y: try Coordinate.of(try y.to_int()),
+    skew: try Skew.of(try Degrees.read(skew)),
   }
 }
 
@@ -32,7 +53,14 @@ pub fn describe_fleet(outlines: [Outline]) -> Text {
     .join(" ")
 }
 
-pub fn describe_pose(pose: Pose) -> Text {
+pub fn describe_status(bridge: Bridge) -> Text {
+  text = describe_pose(bridge.pose)
+  aircraft = bridge.aircraft else return text
+  gap = clearance.fuselage_gap(aircraft, bridge.pose).to_fixed(0)
+  "{text} aircraft={aircraft.outline.name} gap={gap}"
+}
+
+fn describe_pose(pose: Pose) -> Text {
   slope = pose.slope_percent().to_fixed(2)
   "swing={pose.swing} reach={pose.reach} height={pose.height} slope={slope}"
 }

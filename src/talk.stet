@@ -1,9 +1,10 @@
 // Handles one connection: it reads each line, and sends the reply.
 import net
+import shared_state
 import tasks
 import server/listener
 import ./fleet { Outline }
-import ./pose
+import ./gate { Gate }
 import ./protocol { Request }
 
 const max_line_size = 256
@@ -34,7 +35,14 @@ pub fn handle_connection(edit connection: listener.Connection, outlines: [Outlin
 fn answer(request: Request, outlines: [Outline]) -> Text {
   match request {
     :fleet => "ok {protocol.describe_fleet(outlines)}"
-    :status => "ok {protocol.describe_pose(pose.parked)}"
+    :status => "ok {shared_state.read(Gate, state => protocol.describe_status(state.bridge))}"
+    :command(command) => {
+      gate.obey(command, outlines) catch refusal {
+        return "error {refusal.name}: {refusal.message}"
+      }
+
+      "ok"
+    }
   }
 }
 
