@@ -10,6 +10,7 @@ pub const bridge_radius = 1500.0
 
 const clearance = 1500.0  // around a wing or an engine
 const smallest_fuselage_gap = 20.0
+const slow_zone = 2000.0  // around the fuselage
 
 // Only the poses at each tick are checked. Half of the longest step covers the way between two.
 const step_margin = 25.0
@@ -28,6 +29,10 @@ pub fn is_clear(aircraft: Aircraft?, at: Pose) -> Bool { obstruction(aircraft, a
 pub fn leaves_room_to_swing(aircraft: Aircraft) -> Bool {
   pivot = Segment { from: origin, to: origin }
   part_near(aircraft, pivot, F64(pose.shortest_reach) + bridge_radius) is none
+}
+
+pub fn is_near_fuselage(aircraft: Aircraft?, at: Pose) -> Bool {
+  aircraft is some(present) and fuselage_gap(present, at) <= slow_zone
 }
 
 pub fn fuselage_gap(aircraft: Aircraft, at: Pose) -> F64 {

@@ -1,8 +1,18 @@
 // Why a command wasn't carried out. A caller gets the case's name and the message.
+import ./clearance { Part }
 
 pub table Refusal  | message: Str {
   unknown_aircraft | "the fleet has no such aircraft"
   no_aircraft      | "no aircraft is at the gate"
   occupied         | "an aircraft is already at the gate"
   too_close        | "the retracted bridge would have no room to swing"
+  engine_clearance | "the move would enter the clearance around an engine"
+  wing_clearance   | "the move would enter the clearance around a wing"
+  hits_fuselage    | "the move would hit the fuselage"
+}
+
+pub table blocked_by(part: Part) -> Refusal {
+  :engine   => :engine_clearance
+  :wing     => :wing_clearance
+  :fuselage => :hits_fuselage
 }
