@@ -1,6 +1,6 @@
 // These tests run the real main on a simulated network and clock.
 import tasks
-import server/scenarios { checkpoint, send_sigterm, write_bytes }
+import server/scenarios { checkpoint, send_sigterm, wait, write_bytes }
 import ./samples
 
 const arguments: [Str; 4] = ["--listen", "127.0.0.1:8090", "--fleet", "fleet.json"]
@@ -17,11 +17,16 @@ fn ask(connection: Str, line: Str) -> Text {
 // Like `ask`, but it leaves out an error's explanation.
 fn verdict(connection: Str, line: Str) -> Text { ask(connection, line).cut(':').0 }
 
+fn status(field: Str) -> Text {
+  reply = ask("status", "status")
+  reply.words().filter_map(word => word.strip_prefix("{field}=")).first() else panic("{reply}")
+}
+
 const select_a320 = "select A320 15000 18000 0"
 
 test "the bridge starts parked" with scenarios {
   with_server(() => {
-    expect ask("a", "status") == "ok swing=0.00 reach=12000 height=4000 slope=0.00"
+    expect ask("a", "status") == "ok bridge=parked swing=0.00 reach=12000 height=4000 slope=0.00"
   })
 }
 
@@ -56,6 +61,53 @@ test "a stop that's out of range or malformed is rejected" with scenarios {
     for stop in ["200001 0 0", "0 -200001 0", "0 18000 180.01", "0 18000 0.001", "1.5 0 0", "0 0"] {
       expect ask("a", "select A320 {stop}") == "error usage: select AIRCRAFT X Y SKEW"
     }
+  })
+}
+
+test "a nudge takes time, and nothing else moves the bridge meanwhile" with scenarios {
+  with_server(() => {
+    expect ask("a", "nudge reach +5000") == "ok"
+    wait(9s)
+    expect status("bridge") == "nudging"
+    expect verdict("b", "nudge swing 1") == "error busy"
+    wait(1s)
+    expect ask("b", "nudge swing -1.25") == "ok"
+    wait(1s)
+    expect ask("b", "nudge height -170") == "ok"
+    wait(2s)
+    expect ask("a", "status") == "ok bridge=stopped swing=-1.25 reach=17000 height=3830 slope=-1.00"
+  })
+}
+
+test "any caller can stop the bridge, and no aircraft comes until it's parked" with scenarios {
+  with_server(() => {
+    expect ask("a", "nudge reach 5000") == "ok"
+    wait(2s)
+    expect ask("b", "stop") == "ok"
+    reach = status("reach")
+    wait(10s)
+    expect status("reach") == reach and reach != "12000" and reach != "17000"
+    expect verdict("a", select_a320) == "error not_parked"
+  })
+}
+
+test "a nudge toward a wing, or beyond the bridge's travel, is refused whole" with scenarios {
+  with_server(() => {
+    expect ask("a", select_a320) == "ok"
+    expect verdict("a", "nudge reach 30000") == "error wing_clearance"
+    for nudge in [
+      "reach -1",
+      "reach 33001",
+      "reach 9223372036854775807",
+      "height 2001",
+      "height -9223372036854775808",
+      "swing -90.01",
+      "swing 92233720368547758.07",
+    ] {
+      expect verdict("a", "nudge {nudge}") == "error beyond_travel"
+    }
+
+    expect status("bridge") == "parked"
   })
 }
 

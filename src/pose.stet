@@ -18,6 +18,17 @@ pub const shortest_reach = 12_000
 pub const pivot_height = 4000
 pub const parked = Pose { swing: 0, reach: shortest_reach, height: pivot_height }
 
+pub type Nudge = swing(Degrees) | reach(Int) | height(Int)
+
+// Returns none if that's beyond the bridge's travel.
+pub fn Pose.nudged(self, nudge: Nudge) -> Pose? {
+  match nudge {
+    :swing(amount) => Pose { ..self, swing: try Swing.of(try amount.checked_add(@swing)) }
+    :reach(amount) => Pose { ..self, reach: try Reach.of(try amount.checked_add(@reach)) }
+    :height(amount) => Pose { ..self, height: try Height.of(try amount.checked_add(@height)) }
+  }
+}
+
 pub fn to_float(angle: Degrees) -> F64 { F64(angle.units) / 100.0 }
 
 // The floor's slope as a percentage, which is positive if it rises toward the cab.

@@ -15,6 +15,8 @@ table Verb | form: Str {
   status   | "status"
   select   | "select AIRCRAFT X Y SKEW"
   depart   | "depart"
+  nudge    | "nudge swing|reach|height AMOUNT"
+  stop     | "stop"
 }
 
 pub fn parse(line: Str) -> Request fails BadLine {
@@ -35,6 +37,10 @@ fn parse_command(words: [Str]) -> Command? {
   match words {
     ["select", name, x, y, skew] => :select(try Name.of(name), try parse_stop(x, y, skew))
     ["depart"] => :depart
+    ["nudge", "swing", amount] => :nudge(:swing(try Degrees.read(amount)))
+    ["nudge", "reach", amount] => :nudge(:reach(try amount.to_int()))
+    ["nudge", "height", amount] => :nudge(:height(try amount.to_int()))
+    ["stop"] => :stop
     else => none
   }
 }
@@ -54,7 +60,15 @@ pub fn describe_fleet(outlines: [Outline]) -> Text {
 }
 
 pub fn describe_status(bridge: Bridge) -> Text {
-  text = describe_pose(bridge.pose)
+  activity = if bridge.is_parked() {
+    "parked"
+  } else if bridge.motion is :resting {
+    "stopped"
+  } else {
+    "nudging"
+  }
+
+  text = "bridge={activity} {describe_pose(bridge.pose)}"
   aircraft = bridge.aircraft else return text
   gap = clearance.fuselage_gap(aircraft, bridge.pose).to_fixed(0)
   "{text} aircraft={aircraft.outline.name} gap={gap}"

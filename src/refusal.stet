@@ -6,6 +6,9 @@ pub table Refusal  | message: Str {
   no_aircraft      | "no aircraft is at the gate"
   occupied         | "an aircraft is already at the gate"
   too_close        | "the retracted bridge would have no room to swing"
+  not_parked       | "the bridge isn't parked"
+  busy             | "the bridge is moving"
+  beyond_travel    | "the bridge can't go that far"
   engine_clearance | "the move would enter the clearance around an engine"
   wing_clearance   | "the move would enter the clearance around a wing"
   hits_fuselage    | "the move would hit the fuselage"
