@@ -1,0 +1,53 @@
+// Chooses the way to a door. It only proposes waypoints, and route.stet checks the route through
+// them.
+//
+// A shorter tunnel covers only ground that a longer one does, so retracting is always safe. Any
+// clear pose can therefore be reached by retracting far enough, swinging, and extending.
+import ./aircraft { Aircraft }
+import ./clearance { is_near_fuselage }
+import ./fleet { Door }
+import ./pose { Degrees, Height, Pose, Reach, Swing, shortest_reach }
+import ./route
+
+const docked_gap = 50.0  // between the cab and the door
+const retract_increment = 500
+
+// Where the bridge stands to serve a door.
+pub data Berth { door: Door, swing: Swing, reach: Reach }
+
+pub fn Berth.at_height(self, height: Height) -> Pose {
+  Pose { swing: @swing, reach: @reach, height }
+}
+
+// Returns none if the door is beyond the bridge's travel.
+pub fn berth(aircraft: Aircraft, door: Door) -> Berth? {
+  out = F64(aircraft.outline.width) / 2.0 + docked_gap + clearance.bridge_radius
+  cab = aircraft.stop.place(F64(door.aft), out)
+  swing = Degrees.from_float(cab.bearing(), :half_even) else panic("a bearing is within 180")
+  reach = cab.length().round().to_int() else panic("a stop's coordinates are bounded")
+  Berth { door, swing: try Swing.of(swing), reach: try Reach.of(reach) }
+}
+
+// The height is set during the swing, so the last leg comes straight in, level with the goal.
+pub fn waypoints(aircraft: Aircraft?, from: Pose, goal: Pose) -> List<Pose> {
+  claim result.last() == goal
+
+  reach = reach_for_swing(aircraft, from, goal)
+  [Pose { ..from, reach }, Pose { ..goal, reach }, goal]
+}
+
+// Retracts no further than it has to for the swing to keep well away from the aircraft.
+fn reach_for_swing(aircraft: Aircraft?, from: Pose, goal: Pose) -> Reach {
+  var reach: Int = min(from.reach, goal.reach)
+  while reach > shortest_reach {
+    if can_swing_freely(aircraft, Pose { ..from, reach }, goal.swing) { return reach }
+    reach -= retract_increment
+  }
+
+  shortest_reach
+}
+
+fn can_swing_freely(aircraft: Aircraft?, from: Pose, swing: Swing) -> Bool {
+  poses = route.through(aircraft, from, [Pose { ..from, swing }]) catch _ { return false }
+  not poses.any(at => is_near_fuselage(aircraft, at))
+}

@@ -1,0 +1,58 @@
+import ./clearance { fuselage_gap, is_clear }
+import ./pose { parked }
+import ./samples
+
+test "a berth follows where the aircraft actually stopped" {
+  // The cab's middle is 5000 aft of the nose, and 3525 out from the center line.
+  on_the_mark = samples.aircraft("A320", 15_000, 18_525)
+  door = on_the_mark.outline.doors[0]
+  expect berth(on_the_mark, door) == Berth { door, swing: 36.87, reach: 25_000 }
+
+  side_on = samples.aircraft("A320", 23_525, 5000, skew: -90)
+  expect berth(side_on, door) == Berth { door, swing: 0, reach: 20_000 }
+
+  expect berth(samples.aircraft("A320", 40_000, 18_000), door) is none
+  expect berth(samples.aircraft("A320", -20_000, 18_000), door) is none
+}
+
+test "with nothing in the way, the bridge retracts no further than its goal" {
+  aircraft = samples.aircraft("A320", 15_000, 18_000)
+  start = Pose { swing: 10, reach: 30_000, height: 4000 }
+  goal = Pose { swing: 30, reach: 24_000, height: 3380 }
+  expect waypoints(aircraft, start, goal).map(at => Int(at.reach)) == [24_000, 24_000, 24_000]
+}
+
+test "a bridge that's beyond an engine retracts to get around it" {
+  // The second door of a long aircraft is further away than its engine's near corner.
+  long = samples.aircraft("B789", 10_000, 22_000)
+  outboard = Pose { swing: 5, reach: 34_000, height: 4000 }
+  door = (berth(long, long.outline.doors[1]) else panic("it's in range")).at_height(4420)
+  expect route.through(long, outboard, [door]) fails :engine_clearance
+  plan = waypoints(long, outboard, door)
+  expect 28_000 < plan[0].reach < 31_000
+  expect route.through(long, outboard, plan).last() == door
+}
+
+type X = Int where 0 <= it <= 30_000
+type Y = Int where 10_000 <= it <= 35_000
+type Turn = Degrees where -45 <= it <= 45
+type Model = a320 | b789 | e175
+
+test "from any clear pose, the bridge can park, and can reach each door whose berth is clear" (
+  model: Model,
+  x: X,
+  y: Y,
+  skew: Turn,
+  start: Pose,
+) {
+  aircraft = samples.aircraft(model.name.upper_ascii(), x, y, skew)
+  if not clearance.leaves_room_to_swing(aircraft) or not is_clear(aircraft, start) { return }
+  expect route.through(aircraft, start, waypoints(aircraft, start, parked)).last() == parked
+
+  for door in aircraft.outline.doors {
+    goal = (berth(aircraft, door) else continue).at_height(door.sill_full)
+    if not is_clear(aircraft, goal) { continue }
+    expect route.through(aircraft, start, waypoints(aircraft, start, goal)).last() == goal
+    expect fuselage_gap(aircraft, goal) <= 55.0
+  }
+}
