@@ -111,6 +111,50 @@ test "a nudge toward a wing, or beyond the bridge's travel, is refused whole" wi
   })
 }
 
+test "the bridge docks, moves on to another door, and parks" with scenarios {
+  with_server(() => {
+    expect verdict("a", "dock L1") == "error no_aircraft"
+    expect ask("a", "select B789 10000 22000 0.8\ndock L1") == "ok\nok"
+    expect status("bridge") == "approaching"
+    wait(80s)
+    expect [status("bridge"), status("at"), status("height")] == ["docked", "L1", "4240"]
+    expect verdict("a", "dock L1") == "error already_docked"
+    expect verdict("a", "depart") == "error not_parked"
+
+    expect ask("a", "stop\ndock L2") == "ok\nok"
+    wait(150s)
+    expect [status("at"), status("docking"), status("height")] == ["L2", "2", "4420"]
+
+    expect ask("a", "park") == "ok"
+    wait(120s)
+    expect ask("a", "depart") == "ok"
+  })
+}
+
+test "a door that can't be served is refused" with scenarios {
+  with_server(() => {
+    for (aircraft, door, reason) in [
+      ("A320 15000 18000 0", "R1", "unknown_door"),
+      ("A320 40000 18000 0", "L1", "beyond_travel"),
+      ("A320 8000 22000 0", "L4", "wing_clearance"),   // It's behind the wing.
+      ("A320 15000 -18000 0", "L1", "hits_fuselage"),  // It's on the far side.
+      ("E175 8000 15000 0", "L1", "too_steep"),
+    ] {
+      expect ask("a", "select {aircraft}") == "ok"
+      expect verdict("a", "dock {door}") == "error {reason}"
+      expect ask("a", "depart") == "ok"
+    }
+  })
+}
+
+test "of callers that ask to dock at once, just one starts the bridge" with scenarios {
+  with_server(() => {
+    expect ask("a", select_a320) == "ok"
+    replies = simulate(only: [], () => tasks.map_index(3, i => verdict("{i}", "dock L1")))
+    expect replies.sorted() == ["error busy", "error busy", "ok"]
+  })
+}
+
 test "a blank line is skipped, and bad arguments keep the connection open" with scenarios {
   with_server(() => {
     expect ask("a", "\r\nstatus now\r\nstatus now") == "error usage: status\nerror usage: status"

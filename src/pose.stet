@@ -34,5 +34,10 @@ pub fn to_float(angle: Degrees) -> F64 { F64(angle.units) / 100.0 }
 // The floor's slope as a percentage, which is positive if it rises toward the cab.
 pub fn Pose.slope_percent(self) -> F64 { 100.0 * F64(@height - pivot_height) / F64(@reach) }
 
+// The floor may rise or fall by 1 in 12.
+pub fn Pose.has_acceptable_slope(self) -> Bool { (@height - pivot_height).abs() * 12 <= @reach }
+
+expect Pose { ..parked, height: each(3000, 5000) }.has_acceptable_slope()
+expect not Pose { ..parked, height: each(2999, 5001) }.has_acceptable_slope()
 expect parked.slope_percent() == 0.0
 expect Pose { swing: 0, reach: 20_000, height: 3000 }.slope_percent() == -5.0

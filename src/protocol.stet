@@ -15,6 +15,8 @@ table Verb | form: Str {
   status   | "status"
   select   | "select AIRCRAFT X Y SKEW"
   depart   | "depart"
+  dock     | "dock DOOR"
+  park     | "park"
   nudge    | "nudge swing|reach|height AMOUNT"
   stop     | "stop"
 }
@@ -37,6 +39,8 @@ fn parse_command(words: [Str]) -> Command? {
   match words {
     ["select", name, x, y, skew] => :select(try Name.of(name), try parse_stop(x, y, skew))
     ["depart"] => :depart
+    ["dock", door] => :dock(try Name.of(door))
+    ["park"] => :park
     ["nudge", "swing", amount] => :nudge(:swing(try Degrees.read(amount)))
     ["nudge", "reach", amount] => :nudge(:reach(try amount.to_int()))
     ["nudge", "height", amount] => :nudge(:height(try amount.to_int()))
@@ -60,18 +64,22 @@ pub fn describe_fleet(outlines: [Outline]) -> Text {
 }
 
 pub fn describe_status(bridge: Bridge) -> Text {
-  activity = if bridge.is_parked() {
-    "parked"
-  } else if bridge.motion is :resting {
-    "stopped"
-  } else {
-    "nudging"
-  }
-
-  text = "bridge={activity} {describe_pose(bridge.pose)}"
+  text = "{describe_motion(bridge)} {describe_pose(bridge.pose)}"
   aircraft = bridge.aircraft else return text
   gap = clearance.fuselage_gap(aircraft, bridge.pose).to_fixed(0)
   "{text} aircraft={aircraft.outline.name} gap={gap}"
+}
+
+fn describe_motion(bridge: Bridge) -> Text {
+  match bridge.motion {
+    :resting => if bridge.is_parked() { "bridge=parked" } else { "bridge=stopped" }
+    :moving(move) => match move.purpose {
+      :nudge => "bridge=nudging"
+      :park => "bridge=parking"
+      :dock(berth) => "bridge=approaching at={berth.door.name}"
+    }
+    :docked(berth) => "bridge=docked at={berth.door.name} docking={bridge.dockings}"
+  }
 }
 
 fn describe_pose(pose: Pose) -> Text {

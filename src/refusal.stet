@@ -3,11 +3,14 @@ import ./clearance { Part }
 
 pub table Refusal  | message: Str {
   unknown_aircraft | "the fleet has no such aircraft"
+  unknown_door     | "the aircraft has no such door"
   no_aircraft      | "no aircraft is at the gate"
   occupied         | "an aircraft is already at the gate"
   too_close        | "the retracted bridge would have no room to swing"
   not_parked       | "the bridge isn't parked"
   busy             | "the bridge is moving"
+  already_docked   | "the bridge is already at that door"
+  too_steep        | "the floor would be too steep"
   beyond_travel    | "the bridge can't go that far"
   engine_clearance | "the move would enter the clearance around an engine"
   wing_clearance   | "the move would enter the clearance around a wing"
