@@ -1,13 +1,22 @@
 // The bridge and the aircraft at its gate, with the rules for changing them. Nothing here waits.
 import ./aircraft { Aircraft, Stop }
 import ./clearance { is_clear }
-import ./fleet { Name, Outline }
+import ./fleet { Load, Name, Outline }
 import ./planner { Berth }
 import ./pose { Nudge, Pose }
 import ./refusal { Refusal }
 import ./route
 
-pub type Command = select(Name, Stop) | depart | dock(Name) | park | nudge(Nudge) | stop
+pub type Command =
+  | select(Name, Stop)
+  | depart
+  | dock(Name)
+  | park
+  | nudge(Nudge)
+  | stop
+  | open_door
+  | close_door
+  | set_load(Load)
 
 pub type Purpose = nudge | park | dock(Berth)
 
@@ -20,6 +29,8 @@ pub type Bridge {
   pub readonly pose: Pose = pose.parked,
   pub readonly motion: Motion = :resting,
   pub readonly aircraft: Aircraft? = none,
+  pub readonly is_door_open: Bool = false,
+  pub readonly load: Load = 100,
   // How many times the bridge has reached a door, which is the latest docking's number.
   pub readonly dockings: Int = 0,
 }
@@ -33,6 +44,16 @@ pub type Bridge {
   claim if @motion is :docked(berth) { @aircraft is not none and is_at(@pose, berth) }
   claim if @motion is :moving(move) and move.purpose is :dock(berth) {
     @aircraft is not none and move.poses.last() is some(end) and is_at(end, berth)
+  }
+
+  // **Open door.** While the aircraft's door is open, the bridge can't retract, swing or undock.
+  claim if @is_door_open { @aircraft is not none and @motion is not :moving(_) }
+  claim every method {
+    if old @is_door_open or @is_door_open {
+      @pose.reach == old @pose.reach
+        and @pose.swing == old @pose.swing
+        and (@motion is :docked(_)) == (old @motion is :docked(_))
+    }
   }
 
   // **Speed.** The bridge never jumps, and it creeps near the fuselage.
@@ -55,6 +76,13 @@ pub fn Bridge.obey(edit self, command: Command, outlines: [Outline]) fails Refus
   // Only time moves the bridge.
   claim @pose == old @pose
 
+  // The door counts as open from when it's reported open until it's reported closed.
+  claim @is_door_open == match command {
+    :open_door => @aircraft is not none
+    :close_door => false
+    else => old @is_door_open
+  }
+
   match command {
     :select(name, stop) => {
       outline = outlines.first_where(each => each.name == name) else fail Refusal.unknown_aircraft
@@ -64,7 +92,21 @@ pub fn Bridge.obey(edit self, command: Command, outlines: [Outline]) fails Refus
     :dock(name) => @dock(name)
     :park => @park()
     :nudge(nudge) => @nudge(nudge)
-    :stop => if @motion is :moving(_) { @motion = :resting }
+    :stop => @stop()
+    :open_door => {
+      // The door is the crew's to open, so this is never refused for where the bridge is.
+      @check_has_aircraft()
+      @stop()
+      @is_door_open = true
+    }
+    :close_door => {
+      @check_has_aircraft()
+      @is_door_open = false
+    }
+    :set_load(load) => {
+      @check_has_aircraft()
+      @load = load
+    }
   }
 }
 
@@ -76,10 +118,12 @@ fn Bridge.select(edit self, take arrival: Aircraft) {
   }
 
   @aircraft = arrival
+  @load = 100
 }
 
 fn Bridge.depart(edit self) {
-  if @aircraft is none { fail Refusal.no_aircraft }
+  @check_has_aircraft()
+  if @is_door_open { fail Refusal.door_open }
   if not @is_parked() { fail Refusal.not_parked }
   @aircraft = none
 }
@@ -92,7 +136,7 @@ fn Bridge.dock(edit self, name: Name) {
   @check_may_move()
 
   berth = planner.berth(aircraft, door) else fail Refusal.beyond_travel
-  goal = berth.at_height(door.sill_full)
+  goal = berth.at_height(door.sill(@load))
   poses = route.through(@aircraft, @pose, planner.waypoints(@aircraft, @pose, goal))
   if not goal.has_acceptable_slope() { fail Refusal.too_steep }
   @motion = :moving(Move { purpose: :dock(berth), poses })
@@ -112,22 +156,45 @@ fn Bridge.nudge(edit self, nudge: Nudge) {
   @motion = :moving(Move { purpose: :nudge, poses: route.through(@aircraft, @pose, [goal]) })
 }
 
+// A docked bridge stays docked, and goes on following the sill.
+fn Bridge.stop(edit self) {
+  if @motion is :moving(_) { @motion = :resting }
+}
+
+fn Bridge.check_has_aircraft(self) {
+  if @aircraft is none { fail Refusal.no_aircraft }
+}
+
 fn Bridge.check_may_move(self) {
+  if @is_door_open { fail Refusal.door_open }
   if @motion is :moving(_) { fail Refusal.busy }
 }
 
 // ## Time
 
 pub fn Bridge.tick(edit self) {
-  if edit @motion is :moving(move) {
-    if move.at + 1 < move.poses.size { move.at += 1 }
-    @pose = move.poses[move.at]
-    if move.at + 1 < move.poses.size { return }
-    match move.purpose {
-      :nudge | :park => @motion = :resting
-      :dock(berth) => {
-        @motion = :docked(berth)
-        @dockings += 1
+  claim @is_door_open == old @is_door_open
+
+  // **Leveling.** A docked bridge stays docked, and closes on the sill by 10 mm a tick.
+  claim if old @motion is :docked(berth) {
+    spec sill = berth.door.sill(@load)
+    @motion == old @motion
+      and (@pose.height - sill).abs() == max((old @pose.height - sill).abs() - 10, 0)
+  }
+
+  match edit @motion {
+    :resting => {}
+    :docked(berth) => @pose = route.lift_toward(@pose, berth.door.sill(@load))
+    :moving(move) => {
+      if move.at + 1 < move.poses.size { move.at += 1 }
+      @pose = move.poses[move.at]
+      if move.at + 1 < move.poses.size { return }
+      match move.purpose {
+        :nudge | :park => @motion = :resting
+        :dock(berth) => {
+          @motion = :docked(berth)
+          @dockings += 1
+        }
       }
     }
   }

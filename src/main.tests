@@ -24,6 +24,11 @@ fn status(field: Str) -> Text {
 
 const select_a320 = "select A320 15000 18000 0"
 
+// Sends commands that should all be accepted.
+fn order(lines: [Str]) {
+  for line in lines { expect ask("operator", line) == "ok" }
+}
+
 test "the bridge starts parked" with scenarios {
   with_server(() => {
     expect ask("a", "status") == "ok bridge=parked swing=0.00 reach=12000 height=4000 slope=0.00"
@@ -152,6 +157,67 @@ test "of callers that ask to dock at once, just one starts the bridge" with scen
     expect ask("a", select_a320) == "ok"
     replies = simulate(only: [], () => tasks.map_index(3, i => verdict("{i}", "dock L1")))
     expect replies.sorted() == ["error busy", "error busy", "ok"]
+  })
+}
+
+test "with the door open, the bridge follows the sill and does nothing else" with scenarios {
+  with_server(() => {
+    order([select_a320, "dock L1"])
+    wait(80s)
+    order(["door open"])
+    reach = status("reach")
+    for line in [
+      "park", "dock L4", "nudge reach -1", "nudge swing -1", "nudge height 1", "depart",
+    ] {
+      expect verdict("a", line) == "error door_open"
+    }
+
+    order(["stop", "load 40"])
+    wait(1s)
+    expect [status("height"), status("sill"), status("reach")] == ["3440", "3440", reach]
+    order(["load 90"])
+    wait(1s)
+    expect status("height") == "3390"
+    order(["door closed", "park"])
+  })
+}
+
+test "a door that opens while the bridge is retracting stops it" with scenarios {
+  with_server(() => {
+    order([select_a320, "dock L1"])
+    wait(80s)
+    order(["park"])
+    wait(2s)
+    order(["door open"])
+    reach = status("reach")
+    wait(10s)
+    order(["door closed"])
+    wait(10s)
+    expect [status("bridge"), status("reach")] == ["stopped", reach]
+  })
+}
+
+test "when one caller parks as another opens the door, the bridge doesn't leave" with scenarios {
+  with_server(() => {
+    order([select_a320, "dock L1"])
+    wait(80s)
+    (parking, opening) =
+      simulate(only: [], () => tasks.all(() => verdict("a", "park"), () => ask("b", "door open")))
+    expect opening == "ok"
+    expect (parking == "ok" and status("bridge") == "stopped")
+      or (parking == "error door_open" and status("bridge") == "docked")
+  })
+}
+
+test "the door and the load belong to an aircraft, and each arrives full" with scenarios {
+  with_server(() => {
+    for line in ["door open", "door closed", "load 50"] {
+      expect verdict("a", line) == "error no_aircraft"
+    }
+
+    order([select_a320, "load 0", "depart", select_a320])
+    expect status("load") == "100"
+    expect ask("a", "load 101") == "error usage: load PERCENT"
   })
 }
 

@@ -2,7 +2,7 @@
 import ./aircraft { Coordinate, Skew, Stop }
 import ./bridge { Bridge, Command }
 import ./clearance
-import ./fleet { Name, Outline }
+import ./fleet { Load, Name, Outline }
 import ./pose { Degrees, Pose }
 
 pub type Request = fleet | status | command(Command)
@@ -19,6 +19,8 @@ table Verb | form: Str {
   park     | "park"
   nudge    | "nudge swing|reach|height AMOUNT"
   stop     | "stop"
+  door     | "door open|closed"
+  load     | "load PERCENT"
 }
 
 pub fn parse(line: Str) -> Request fails BadLine {
@@ -45,6 +47,9 @@ fn parse_command(words: [Str]) -> Command? {
     ["nudge", "reach", amount] => :nudge(:reach(try amount.to_int()))
     ["nudge", "height", amount] => :nudge(:height(try amount.to_int()))
     ["stop"] => :stop
+    ["door", "open"] => :open_door
+    ["door", "closed"] => :close_door
+    ["load", percent] => :set_load(try Load.of(try percent.to_int()))
     else => none
   }
 }
@@ -67,7 +72,8 @@ pub fn describe_status(bridge: Bridge) -> Text {
   text = "{describe_motion(bridge)} {describe_pose(bridge.pose)}"
   aircraft = bridge.aircraft else return text
   gap = clearance.fuselage_gap(aircraft, bridge.pose).to_fixed(0)
-  "{text} aircraft={aircraft.outline.name} gap={gap}"
+  door = if bridge.is_door_open { "open" } else { "closed" }
+  "{text} aircraft={aircraft.outline.name} gap={gap} door={door} load={bridge.load}"
 }
 
 fn describe_motion(bridge: Bridge) -> Text {
@@ -78,7 +84,7 @@ fn describe_motion(bridge: Bridge) -> Text {
       :park => "bridge=parking"
       :dock(berth) => "bridge=approaching at={berth.door.name}"
     }
-    :docked(berth) => "bridge=docked at={berth.door.name} docking={bridge.dockings}"
+    :docked(berth) => "bridge=docked at={berth.door.name} docking={bridge.dockings} sill={berth.door.sill(bridge.load)}"
   }
 }
 

@@ -9,6 +9,7 @@ pub table Refusal  | message: Str {
   too_close        | "the retracted bridge would have no room to swing"
   not_parked       | "the bridge isn't parked"
   busy             | "the bridge is moving"
+  door_open        | "the aircraft's door is open"
   already_docked   | "the bridge is already at that door"
   too_steep        | "the floor would be too steep"
   beyond_travel    | "the bridge can't go that far"

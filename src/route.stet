@@ -2,7 +2,7 @@
 // worked out and checked before the bridge starts.
 import ./aircraft { Aircraft }
 import ./clearance { is_clear, is_near_fuselage }
-import ./pose { Degrees, Pose }
+import ./pose { Degrees, Height, Pose }
 import ./refusal { Refusal }
 
 pub const tick = 100ms
@@ -80,6 +80,11 @@ fn step_toward(from: Pose, goal: Pose, limit: Int) -> Pose {
 
   swing = approach(from.swing.units, goal.swing.units, limit * unit_radius / from.reach)
   Pose { ..from, swing: Degrees.units(swing), height }
+}
+
+// One tick of following a sill. Only the height changes, so the ground plan is as clear as before.
+pub fn lift_toward(from: Pose, height: Height) -> Pose {
+  Pose { ..from, height: approach(from.height, height, lift_step) }
 }
 
 spec fn remaining(from: Pose, goal: Pose) -> Int {
