@@ -7,6 +7,9 @@ import ./pose { Nudge, Pose }
 import ./refusal { Refusal }
 import ./route
 
+// How far the floor may be above or below the sill while people cross.
+const max_step_to_sill = 25
+
 pub type Command =
   | select(Name, Stop)
   | depart
@@ -25,6 +28,11 @@ pub data Move { purpose: Purpose, poses: List<Pose>, at: Size = 0 }
 
 pub type Motion = resting | moving(Move) | docked(Berth)
 
+pub type Hazard = slope | step
+
+// Whether passengers may cross.
+pub type Crossing = yes | hold(Hazard) | not_docked
+
 pub type Bridge {
   pub readonly pose: Pose = pose.parked,
   pub readonly motion: Motion = :resting,
@@ -33,6 +41,8 @@ pub type Bridge {
   pub readonly load: Load = 100,
   // How many times the bridge has reached a door, which is the latest docking's number.
   pub readonly dockings: Int = 0,
+  // The latest docking at which crossing has been safe, or 0.
+  pub readonly last_ready: Int = 0,
 }
   // **Clearance.** The bridge is never too close to a wing, an engine or the fuselage.
   claim is_clear(@aircraft, @pose)
@@ -44,6 +54,20 @@ pub type Bridge {
   claim if @motion is :docked(berth) { @aircraft is not none and is_at(@pose, berth) }
   claim if @motion is :moving(move) and move.purpose is :dock(berth) {
     @aircraft is not none and move.poses.last() is some(end) and is_at(end, berth)
+  }
+
+  // A docking becomes ready as soon as it's safe to cross, and only then.
+  claim 0 <= @last_ready <= @dockings
+  claim if is_safe_to_cross(@motion, @pose, @load) { @last_ready == @dockings }
+  claim every method {
+    @last_ready == if is_safe_to_cross(@motion, @pose, @load) { @dockings } else { old @last_ready }
+  }
+
+  // Each arrival at a door, and nothing else, is a new docking.
+  claim if @motion is :docked(_) { @dockings > 0 }
+  claim every method {
+    @dockings
+      == old @dockings + if @motion is :docked(_) and old @motion is not :docked(_) { 1 } else { 0 }
   }
 
   // **Open door.** While the aircraft's door is open, the bridge can't retract, swing or undock.
@@ -63,9 +87,31 @@ spec fn is_at(at: Pose, berth: Berth) -> Bool {
   at.swing == berth.swing and at.reach == berth.reach
 }
 
+// The bridge is at a door, its floor is within 25 mm of the sill, and it slopes by at most 1 in 12.
+pub spec fn is_safe_to_cross(motion: Motion, at: Pose, load: Load) -> Bool {
+  motion is :docked(berth)
+    and is_at(at, berth)
+    and (at.height - berth.door.sill(load)).abs() <= 25
+    and 12 * (at.height - 4000).abs() <= at.reach
+}
+
 pub fn Bridge.new() -> Bridge { Bridge {} }
 
 pub fn Bridge.is_parked(self) -> Bool { @motion is :resting and @pose == pose.parked }
+
+pub fn Bridge.crossing(self) -> Crossing {
+  // **Crossing.** Passengers may cross exactly when it's safe.
+  claim (result is :yes) == is_safe_to_cross(@motion, @pose, @load)
+
+  crossing_at(@motion, @pose, @load)
+}
+
+fn crossing_at(motion: Motion, at: Pose, load: Load) -> Crossing {
+  :docked(berth) = motion else return :not_docked
+  if not at.has_acceptable_slope() { return :hold(:slope) }
+  if (at.height - berth.door.sill(load)).abs() > max_step_to_sill { return :hold(:step) }
+  :yes
+}
 
 // ## Commands
 
@@ -106,6 +152,7 @@ pub fn Bridge.obey(edit self, command: Command, outlines: [Outline]) fails Refus
     :set_load(load) => {
       @check_has_aircraft()
       @load = load
+      if crossing_at(@motion, @pose, @load) is :yes { @last_ready = @dockings }
     }
   }
 }
@@ -198,4 +245,6 @@ pub fn Bridge.tick(edit self) {
       }
     }
   }
+
+  if crossing_at(@motion, @pose, @load) is :yes { @last_ready = @dockings }
 }

@@ -31,7 +31,8 @@ fn order(lines: [Str]) {
 
 test "the bridge starts parked" with scenarios {
   with_server(() => {
-    expect ask("a", "status") == "ok bridge=parked swing=0.00 reach=12000 height=4000 slope=0.00"
+    expect ask("a", "status")
+      == "ok bridge=parked cross=no swing=0.00 reach=12000 height=4000 slope=0.00"
   })
 }
 
@@ -80,7 +81,8 @@ test "a nudge takes time, and nothing else moves the bridge meanwhile" with scen
     wait(1s)
     expect ask("b", "nudge height -170") == "ok"
     wait(2s)
-    expect ask("a", "status") == "ok bridge=stopped swing=-1.25 reach=17000 height=3830 slope=-1.00"
+    expect ask("a", "status")
+      == "ok bridge=stopped cross=no swing=-1.25 reach=17000 height=3830 slope=-1.00"
   })
 }
 
@@ -218,6 +220,19 @@ test "the door and the load belong to an aircraft, and each arrives full" with s
     order([select_a320, "load 0", "depart", select_a320])
     expect status("load") == "100"
     expect ask("a", "load 101") == "error usage: load PERCENT"
+  })
+}
+
+test "nobody may cross until the floor has caught up with a sill that jumps" with scenarios {
+  with_server(() => {
+    order(["select B789 10000 22000 0", "dock L1"])
+    expect status("cross") == "no"
+    wait(80s)
+    expect status("cross") == "yes"
+    expect ask("a", "load 96\nstatus").contains("cross=yes")  // The sill rose by 23.
+    expect ask("a", "load 0\nstatus").contains("cross=no reason=step")
+    wait(6s)
+    expect status("cross") == "yes"
   })
 }
 

@@ -1,6 +1,6 @@
 // The words on the wire: how a line is read as a request, and how replies are written.
 import ./aircraft { Coordinate, Skew, Stop }
-import ./bridge { Bridge, Command }
+import ./bridge { Bridge, Command, Crossing }
 import ./clearance
 import ./fleet { Load, Name, Outline }
 import ./pose { Degrees, Pose }
@@ -69,7 +69,8 @@ pub fn describe_fleet(outlines: [Outline]) -> Text {
 }
 
 pub fn describe_status(bridge: Bridge) -> Text {
-  text = "{describe_motion(bridge)} {describe_pose(bridge.pose)}"
+  text =
+    "{describe_motion(bridge)} {describe_crossing(bridge.crossing())} {describe_pose(bridge.pose)}"
   aircraft = bridge.aircraft else return text
   gap = clearance.fuselage_gap(aircraft, bridge.pose).to_fixed(0)
   door = if bridge.is_door_open { "open" } else { "closed" }
@@ -85,6 +86,14 @@ fn describe_motion(bridge: Bridge) -> Text {
       :dock(berth) => "bridge=approaching at={berth.door.name}"
     }
     :docked(berth) => "bridge=docked at={berth.door.name} docking={bridge.dockings} sill={berth.door.sill(bridge.load)}"
+  }
+}
+
+fn describe_crossing(crossing: Crossing) -> Text {
+  match crossing {
+    :yes => "cross=yes"
+    :hold(hazard) => "cross=no reason={hazard.name}"
+    :not_docked => "cross=no"
   }
 }
 
