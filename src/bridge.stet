@@ -23,10 +23,19 @@ pub type Command =
 
 pub type Purpose = nudge | park | dock(Berth)
 
-// A route, and how far along it the bridge is.
-pub data Move { purpose: Purpose, poses: List<Pose>, at: Size = 0 }
+// A route, and how far along it the bridge is. It's frozen because each change copies the bridge.
+pub data Move { purpose: Purpose, poses: Frozen<List<Pose>>, at: Size = 0 }
 
 pub type Motion = resting | moving(Move) | docked(Berth)
+
+// What the bridge is doing, as a caller sees it.
+pub type Activity =
+  | parked
+  | stopped
+  | nudging
+  | parking
+  | approaching(door: Name)
+  | docked(door: Name, docking: Int)
 
 pub type Hazard = slope | step
 
@@ -97,7 +106,19 @@ pub spec fn is_safe_to_cross(motion: Motion, at: Pose, load: Load) -> Bool {
 
 pub fn Bridge.new() -> Bridge { Bridge {} }
 
-pub fn Bridge.is_parked(self) -> Bool { @motion is :resting and @pose == pose.parked }
+fn Bridge.is_parked(self) -> Bool { @motion is :resting and @pose == pose.parked }
+
+pub fn Bridge.activity(self) -> Activity {
+  match @motion {
+    :resting => if @is_parked() { :parked } else { :stopped }
+    :moving(move) => match move.purpose {
+      :nudge => :nudging
+      :park => :parking
+      :dock(berth) => :approaching(berth.door.name)
+    }
+    :docked(berth) => :docked(berth.door.name, @dockings)
+  }
+}
 
 pub fn Bridge.crossing(self) -> Crossing {
   // **Crossing.** Passengers may cross exactly when it's safe.
@@ -186,21 +207,22 @@ fn Bridge.dock(edit self, name: Name) {
   goal = berth.at_height(door.sill(@load))
   poses = route.through(@aircraft, @pose, planner.waypoints(@aircraft, @pose, goal))
   if not goal.has_acceptable_slope() { fail Refusal.too_steep }
-  @motion = :moving(Move { purpose: :dock(berth), poses })
+  @motion = :moving(Move { purpose: :dock(berth), poses: Frozen.of(poses) })
 }
 
 fn Bridge.park(edit self) {
   @check_may_move()
   if @is_parked() { return }
   poses = route.through(@aircraft, @pose, planner.waypoints(@aircraft, @pose, pose.parked))
-  @motion = :moving(Move { purpose: :park, poses })
+  @motion = :moving(Move { purpose: :park, poses: Frozen.of(poses) })
 }
 
 fn Bridge.nudge(edit self, nudge: Nudge) {
   @check_may_move()
   goal = @pose.nudged(nudge) else fail Refusal.beyond_travel
   if goal == @pose { return }
-  @motion = :moving(Move { purpose: :nudge, poses: route.through(@aircraft, @pose, [goal]) })
+  poses = route.through(@aircraft, @pose, [goal])
+  @motion = :moving(Move { purpose: :nudge, poses: Frozen.of(poses) })
 }
 
 // A docked bridge stays docked, and goes on following the sill.

@@ -1,6 +1,6 @@
 // The words on the wire: how a line is read as a request, and how replies are written.
 import ./aircraft { Coordinate, Skew, Stop }
-import ./bridge { Bridge, Command, Crossing }
+import ./bridge { Activity, Bridge, Command, Crossing }
 import ./clearance
 import ./fleet { Load, Name, Outline }
 import ./pose { Degrees, Pose }
@@ -69,23 +69,33 @@ pub fn describe_fleet(outlines: [Outline]) -> Text {
 }
 
 pub fn describe_status(bridge: Bridge) -> Text {
-  text =
-    "{describe_motion(bridge)} {describe_crossing(bridge.crossing())} {describe_pose(bridge.pose)}"
-  aircraft = bridge.aircraft else return text
-  gap = clearance.fuselage_gap(aircraft, bridge.pose).to_fixed(0)
-  door = if bridge.is_door_open { "open" } else { "closed" }
-  "{text} aircraft={aircraft.outline.name} gap={gap} door={door} load={bridge.load}"
+  var fields: List<Text> = [
+    "bridge={describe_activity(bridge.activity())}",
+    describe_crossing(bridge.crossing()),
+    describe_pose(bridge.pose),
+  ]
+  if bridge.aircraft is some(aircraft) {
+    fields.push("aircraft={aircraft.outline.name}")
+    fields.push("gap={clearance.fuselage_gap(aircraft, bridge.pose).to_fixed(0)}")
+    fields.push("door={describe_door(bridge.is_door_open)} load={bridge.load}")
+  }
+
+  if bridge.motion is :docked(berth) { fields.push("sill={berth.door.sill(bridge.load)}") }
+  fields.join(" ")
 }
 
-fn describe_motion(bridge: Bridge) -> Text {
-  match bridge.motion {
-    :resting => if bridge.is_parked() { "bridge=parked" } else { "bridge=stopped" }
-    :moving(move) => match move.purpose {
-      :nudge => "bridge=nudging"
-      :park => "bridge=parking"
-      :dock(berth) => "bridge=approaching at={berth.door.name}"
-    }
-    :docked(berth) => "bridge=docked at={berth.door.name} docking={bridge.dockings} sill={berth.door.sill(bridge.load)}"
+fn describe_door(is_open: Bool) -> Str {
+  if is_open { "open" } else { "closed" }
+}
+
+fn describe_activity(activity: Activity) -> Text {
+  match activity {
+    :parked => "parked"
+    :stopped => "stopped"
+    :nudging => "nudging"
+    :parking => "parking"
+    :approaching(door) => "approaching at={door}"
+    :docked(door, docking) => "docked at={door} docking={docking}"
   }
 }
 

@@ -1,0 +1,107 @@
+// What watchers are told. Reports come from comparing the bridge before and after each change, so
+// they follow what it really did.
+import ./bridge { Activity, Bridge, Command, Hazard, is_safe_to_cross }
+import ./clearance { is_near_fuselage }
+import ./fleet { Name, Outline }
+import ./pose { Pose }
+import ./refusal { Refusal }
+
+pub type Report =
+  | selected(Name)
+  | departed
+  | door(is_open: Bool)
+  | activity(Activity)
+  | slowing
+  | ready(docking: Int, floor: Pose)
+  | hold(docking: Int, hazard: Hazard)
+  | resume(docking: Int)
+  | undocked(docking: Int)
+
+// A bridge that can't change without the reports of that change being returned.
+pub type Reporter {
+  pub readonly bridge: Bridge,
+  // Every report that has been returned.
+  pub readonly history: ProofOnly<List<Report>> = proof_only([]),
+}
+  // **One ready report.** No docking has two, and one that's safe to cross has had its own.
+  claim every docking: Int { ready_count(@history, docking) <= 1 }
+  claim if is_safe(@bridge) { ready_count(@history, @bridge.dockings) == 1 }
+  claim if @bridge.last_ready > 0 { ready_count(@history, @bridge.last_ready) == 1 }
+  claim every docking: Int {
+    if docking > @bridge.last_ready { ready_count(@history, docking) == 0 }
+  }
+
+spec fn ready_count(reports: [Report], docking: Int) -> Int {
+  reports.count(report => report is :ready(number, _) and number == docking)
+}
+
+spec fn is_safe(bridge: Bridge) -> Bool {
+  is_safe_to_cross(bridge.motion, bridge.pose, bridge.load)
+}
+
+// **Notices.** Passengers are invited to cross exactly when it has become safe, and are warned
+// whenever it has stopped being safe, and never while it is.
+spec fn is_truthful(reports: [Report], before: Bridge, after: Bridge) -> Bool {
+  invites = reports.any(report => report is :ready(_, _) | :resume(_))
+  warns = reports.any(report => report is :hold(_, _) | :undocked(_))
+  invites == (is_safe(after) and not is_safe(before))
+    and if is_safe(after) { not warns } else { warns or not is_safe(before) }
+}
+
+pub fn Reporter.new() -> Reporter { Reporter { bridge: Bridge.new() } }
+
+pub fn Reporter.obey(edit self, command: Command, outlines: [Outline]) -> List<Report>
+    fails Refusal {
+  claim if succeeds { @history == old @history + result }
+  claim if succeeds { is_truthful(result, old @bridge, @bridge) }
+
+  before = copy @bridge
+  @bridge.obey(command, outlines)
+  reports = between(before, @bridge)
+  @history = proof_only(@history + reports)
+  reports
+}
+
+pub fn Reporter.tick(edit self) -> List<Report> {
+  claim @history == old @history + result
+  claim is_truthful(result, old @bridge, @bridge)
+
+  before = copy @bridge
+  @bridge.tick()
+  reports = between(before, @bridge)
+  @history = proof_only(@history + reports)
+  reports
+}
+
+// A bridge is reported undocked before it's reported moving, and docked before it's reported ready.
+fn between(before: Bridge, after: Bridge) -> List<Report> {
+  news = general_news(before, after)
+  if after.crossing() == before.crossing() { return news }
+  docking = after.dockings
+  match after.crossing() {
+    :not_docked => [Report.undocked(docking)] + news
+    :hold(hazard) => news + [Report.hold(docking, hazard)]
+    :yes if before.last_ready == docking => news + [Report.resume(docking)]
+    :yes => news + [Report.ready(docking, after.pose)]
+  }
+}
+
+// Everything that isn't about crossing.
+fn general_news(before: Bridge, after: Bridge) -> List<Report> {
+  claim result.all(report => report is not :ready(_, _) | :resume(_) | :hold(_, _) | :undocked(_))
+
+  var news = List<Report>()
+  if before.aircraft is none and after.aircraft is some(arrival) {
+    news.push(:selected(arrival.outline.name))
+  }
+
+  if before.aircraft is not none and after.aircraft is none { news.push(:departed) }
+  if after.is_door_open != before.is_door_open { news.push(:door(after.is_door_open)) }
+  if is_near_fuselage(after.aircraft, after.pose)
+      and not is_near_fuselage(after.aircraft, before.pose) {
+    news.push(:slowing)
+  }
+
+  if after.activity() != before.activity() { news.push(:activity(after.activity())) }
+  news
+}
