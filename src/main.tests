@@ -1,6 +1,6 @@
 // These tests run the real main on a simulated network and clock.
 import tasks
-import server/scenarios { checkpoint, send_sigterm, wait, write_bytes }
+import server/scenarios { checkpoint, close, send_sigterm, wait, write_bytes }
 import ./samples
 
 const arguments: [Str; 4] = ["--listen", "127.0.0.1:8090", "--fleet", "fleet.json"]
@@ -12,6 +12,11 @@ fn with_server(scenario: fn()) {
 // Sends a line on the named connection, which stays open, and returns the lines that come back.
 fn ask(connection: Str, line: Str) -> Text {
   write_bytes(connection, "{line}\n", 1s).bytes().utf8_lossy().trim_end()
+}
+
+// The lines that have arrived on a connection since it was last read.
+fn heard(connection: Str) -> List<Text> {
+  write_bytes(connection, "", 1s).bytes().utf8_lossy().lines().map(line => copy line)
 }
 
 // Like `ask`, but it leaves out an error's explanation.
@@ -236,6 +241,84 @@ test "nobody may cross until the floor has caught up with a sill that jumps" wit
   })
 }
 
+test "a watcher follows a whole turnaround, and other callers aren't sent it" with scenarios {
+  with_server(() => {
+    expect ask("board", "watch").starts_with("ok bridge=parked cross=no")
+    order([select_a320, "dock L1"])
+    wait(80s)
+    order(["door open"])
+
+    // The floor keeps up with the first two, which each lift the sill by 20, but not with the last.
+    for load in [80, 60, 0] {
+      order(["load {load}"])
+      wait(1s)
+    }
+
+    order(["door closed", "park"])
+    wait(80s)
+    order(["depart"])
+    expect heard("board") == [
+      "event selected aircraft=A320",
+      "event approaching at=L1",
+      "event slowing",
+      "event docked at=L1 docking=1",
+      "event ready docking=1 swing=35.90 reach=24689 height=3380 slope=-2.51",
+      "event door open",
+      "event hold docking=1 reason=step",
+      "event resume docking=1",
+      "event door closed",
+      "event undocked docking=1",
+      "event parking",
+      "event parked",
+      "event departed",
+    ]
+    expect heard("operator").is_empty()
+  })
+}
+
+test "a watcher that comes late gets the status, and no second ready report" with scenarios {
+  with_server(() => {
+    order([select_a320, "dock L1"])
+    close("operator")  // The move goes on without whoever asked for it.
+    wait(80s)
+    expect ask("board", "watch").starts_with("ok bridge=docked at=L1 docking=1 cross=yes")
+    wait(1h, jumps: 10)
+    order(["door open"])
+    expect heard("board") == ["event door open"]
+  })
+}
+
+test "a watcher's own commands are answered in order with their reports" with scenarios {
+  with_server(() => {
+    lines =
+      ask("a", "watch\n{select_a320}\nwatch\ndepart\nfly").lines().map(line => copy line.cut('=').0)
+    expect lines == [
+      "ok bridge",
+      "ok",
+      "event selected aircraft",
+      "ok bridge",
+      "ok",
+      "event departed",
+      "error unknown_command: goodbye",
+    ]
+  })
+}
+
+test "all watchers hear the same reports when callers act at once" with scenarios {
+  with_server(() => {
+    for board in ["first", "second"] { _ = ask(board, "watch") }
+    order([select_a320])
+    simulate(only: [], () => {
+      _ = tasks.all(() => ask("a", "dock L1"), () => ask("b", "dock L1"), () => ask("c", "load 50"))
+      wait(80s)
+    })
+
+    events = heard("first")
+    expect heard("second") == events
+    expect events.count(event => event.starts_with("event ready")) == 1
+  })
+}
+
 test "a blank line is skipped, and bad arguments keep the connection open" with scenarios {
   with_server(() => {
     expect ask("a", "\r\nstatus now\r\nstatus now") == "error usage: status\nerror usage: status"
@@ -252,8 +335,9 @@ test "an unknown command or a very long line closes the connection" with scenari
   })
 }
 
-test "a shutdown doesn't wait for an idle caller" with scenarios {
+test "a shutdown doesn't wait for an idle caller or a watcher" with scenarios {
   with_server(() => {
+    expect ask("board", "watch").starts_with("ok")
     expect ask("a", "status").starts_with("ok")
     since = checkpoint()
     send_sigterm()

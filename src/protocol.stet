@@ -4,8 +4,9 @@ import ./bridge { Activity, Bridge, Command, Crossing }
 import ./clearance
 import ./fleet { Load, Name, Outline }
 import ./pose { Degrees, Pose }
+import ./reports { Report }
 
-pub type Request = fleet | status | command(Command)
+pub type Request = fleet | status | watch | command(Command)
 
 // An unknown command ends the connection, since the client may be speaking some other protocol.
 pub type BadLine = unknown_command | usage(Text)
@@ -13,6 +14,7 @@ pub type BadLine = unknown_command | usage(Text)
 table Verb | form: Str {
   fleet    | "fleet"
   status   | "status"
+  watch    | "watch"
   select   | "select AIRCRAFT X Y SKEW"
   depart   | "depart"
   dock     | "dock DOOR"
@@ -33,6 +35,7 @@ fn parse_words(words: [Str]) -> Request? {
   match words {
     ["fleet"] => :fleet
     ["status"] => :status
+    ["watch"] => :watch
     else => :command(try parse_command(words))
   }
 }
@@ -82,6 +85,20 @@ pub fn describe_status(bridge: Bridge) -> Text {
 
   if bridge.motion is :docked(berth) { fields.push("sill={berth.door.sill(bridge.load)}") }
   fields.join(" ")
+}
+
+pub fn describe_report(report: Report) -> Text {
+  match report {
+    :selected(aircraft) => "selected aircraft={aircraft}"
+    :departed => "departed"
+    :door(is_open) => "door {describe_door(is_open)}"
+    :activity(activity) => describe_activity(activity)
+    :slowing => "slowing"
+    :ready(docking, floor) => "ready docking={docking} {describe_pose(floor)}"
+    :hold(docking, hazard) => "hold docking={docking} reason={hazard.name}"
+    :resume(docking) => "resume docking={docking}"
+    :undocked(docking) => "undocked docking={docking}"
+  }
 }
 
 fn describe_door(is_open: Bool) -> Str {

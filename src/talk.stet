@@ -1,11 +1,11 @@
-// Handles one connection: it reads each line, and sends the reply.
+// Handles one connection: it reads each line, and sends the reply. A watcher is also sent reports.
 import net
 import shared_state
 import tasks
 import server/listener
 import ./fleet { Outline }
 import ./gate { Gate }
-import ./protocol { Request }
+import ./protocol
 
 const max_line_size = 256
 
@@ -17,33 +17,66 @@ pub const options: listener.Options = listener.Options {
   limits: tasks.Limits { cpu: :per_slice(10s), memory: 16 << 20 },
 }
 
+// What one connection remembers. If it's watching, `reports_seen` counts the gate's reports from
+// before it began, and those that it has been sent.
+type Caller { reports_seen: Int? = none }
+
 pub fn handle_connection(edit connection: listener.Connection, outlines: [Outline]) {
+  var caller = Caller {}
   loop {
     connection.mark_idle()
-    line = connection.read_line(max_line_size).utf8_lossy()
-    if line.is_blank() { continue }
-    request = protocol.parse(line) catch bad {
-      :usage(form) = bad else return connection.send("error unknown_command: goodbye\n")
-      connection.send("error usage: {form}\n")
-      continue
-    }
+    line = connection.read_line_or(max_line_size, gate.report_added, () => caller.has_news())
 
-    connection.send("{answer(request, outlines)}\n")
+    // Nothing waits between these two, so a reply is never newer than a report that follows it.
+    news = caller.take_news() else return connection.send("error behind: goodbye\n")
+    reply = if line is some(bytes) { caller.reply(bytes.utf8_lossy(), outlines) } else { "" }
+
+    connection.send(news)
+    connection.send(reply else return connection.send("error unknown_command: goodbye\n"))
+    if caller.reports_seen is not none { connection.idle_timeout = forever }
   }
 }
 
-fn answer(request: Request, outlines: [Outline]) -> Text {
+fn Caller.has_news(self) -> Bool {
+  @reports_seen is some(seen) and shared_state.read(Gate, state => state.report_count) > seen
+}
+
+// Returns the lines that a watcher hasn't had yet, or none if it has missed some.
+fn Caller.take_news(edit self) -> Text? {
+  seen = @reports_seen else return ""
+  reports = try shared_state.read(Gate, state => state.reports_after(seen))
+  @reports_seen = seen + reports.size
+  reports.map(report => "event {protocol.describe_report(report)}\n").join("")
+}
+
+// Returns none if the line isn't a command.
+fn Caller.reply(edit self, line: Str, outlines: [Outline]) -> Text? {
+  if line.is_blank() { return "" }
+  request = protocol.parse(line) catch bad {
+    :usage(form) = bad else return none
+    return "error usage: {form}\n"
+  }
+
   match request {
-    :fleet => "ok {protocol.describe_fleet(outlines)}"
-    :status => "ok {shared_state.read(Gate, state => protocol.describe_status(state.bridge))}"
+    :fleet => "ok {protocol.describe_fleet(outlines)}\n"
+    :status => shared_state.read(Gate, state => status_reply(state))
+    :watch => {
+      (count, reply) = shared_state.read(Gate, state => (state.report_count, status_reply(state)))
+      @reports_seen = @reports_seen else count
+      reply
+    }
     :command(command) => {
       gate.obey(command, outlines) catch refusal {
-        return "error {refusal.name}: {refusal.message}"
+        return "error {refusal.name}: {refusal.message}\n"
       }
 
-      "ok"
+      "ok\n"
     }
   }
+}
+
+fn status_reply(state: gate.State) -> Text {
+  "ok {protocol.describe_status(state.reporter.bridge)}\n"
 }
 
 pub fn send_goodbye(socket: net.Conn, reason: listener.EndReason) {
