@@ -120,3 +120,20 @@ test "each aircraft is served at its first door, wherever it stops near the mark
   bridge.run_checked(900)
   expect bridge.crossing() == :yes
 }
+
+test "pushed by hand as far as it will go, the bridge stops outside each clearance" {
+  (x, y, part) = each(
+    (20_000, 6000, Refusal.engine_clearance),
+    (15_000, 12_000, Refusal.wing_clearance),
+    (20_000, 0, Refusal.hits_fuselage),
+  )
+  var bridge = Bridge.new()
+  bridge.obey(:select("A320", Stop { x, y, skew: 0 }), [samples.outline("A320")])
+  bridge.push(amount => :reach(amount))
+  bridge.obey(:nudge(:reach(1)), []) catch refusal {
+    expect refusal == part
+    return
+  }
+
+  panic("the bridge could still go further")
+}
