@@ -1,24 +1,93 @@
-// Tries the built server over real sockets. It starts in an empty folder, with the program's path
-// in PROGRAM and a free port in PORT.
+// Tries the built server over real sockets, with the largest outline and many watchers. It starts
+// in an empty folder, with the program's path in PROGRAM and a free port in PORT.
 import exec
 import io
+import math { tau }
 import net
 import settings
+import server/listener { Connection }
 
-const fleet_file: [u8] = embed "../fleet.json"
+// A small round shape with as many corners as a polygon may have.
+fn ring(aft: Int) -> Text {
+  corners = List.filled_by(32, i => {
+    angle = tau * F64(i) / 32.0
+    "[{(F64(aft) + 900.0 * angle.cos()).round()}, {(5000.0 + 900.0 * angle.sin()).round()}]"
+  })
+
+  "[{corners.join(", ")}]"
+}
+
+fn largest_fleet() -> Text {
+  doors = List.filled_by(
+    16,
+    i => "\{\"name\": \"L{i}\", \"aft\": {90_000 - 100 * i}, \"sill_full\": 3500, \"sill_empty\": 4000}",
+  )
+  engines = List.filled_by(8, i => ring(20_000 + 2000 * i))
+  """
+    [\{"name": "BIG", "length": 100000, "width": 2000, "doors": [{doors.join(", ")}],
+      "wing": {ring(10_000)}, "engines": [{engines.join(", ")}]}]
+    """
+}
+
+fn read_line(edit connection: Connection) -> Text { connection.read_line(1000).utf8_lossy() }
+
+// Returns the first word of each event, up to and including `last`.
+fn events_until(edit connection: Connection, last: Str) -> List<Text> {
+  var names = List<Text>()
+  while names.last() != last {
+    line = read_line(edit connection)
+    if line.starts_with("error") { panic("{line}") }
+    if line.strip_prefix("event ") is some(event) { names.push(event.cut(' ').0) }
+  }
+
+  names
+}
 
 fn main() {
   program = Env.get("PROGRAM") else panic("PROGRAM isn't set")
   port = settings.port("PORT") else panic("PORT isn't set")
-  io.save("fleet.json", fleet_file)
-  command = exec.any_program(program, ["--listen", "127.0.0.1:{port}", "--fleet", "fleet.json"])
+  io.save("fleet.json", largest_fleet())
+  command = exec.any_program(program, [
+    "--listen",
+    "127.0.0.1:{port}",
+    "--fleet",
+    "fleet.json",
+    "--speed",
+    "100",
+  ])
   :started(server) = exec.start(command, exec.Start { output: :pipe, error: :inherit })
     else panic("the server didn't start")
   if Exec.stream(server, :output)?.next() is none { panic("the server didn't start") }
 
-  client = net.connect("127.0.0.1", port)
-  client.add("status\n".bytes)
-  if not (client.next() else []).starts_with("ok ") { panic("no status") }
+  var sockets = List<net.Conn>(), watchers = List<Connection>()
+  for _ in 0..200 { sockets.push(net.connect("127.0.0.1", port)) }
+  for socket in sockets {
+    var watcher = listener.wrap_outgoing(socket.id(), 30s)
+    watcher.send("watch\n")
+    if not read_line(edit watcher).starts_with("ok bridge=parked") { panic("it isn't parked") }
+    watchers.push(watcher)
+  }
+
+  // The bridge is sent as far from the door as it goes, so that it has the longest way to plan.
+  var operator = watchers.pop() else panic("there are watchers"), heard = List<Text>()
+  for (lines, last) in [
+    ("select BIG -60000 20000 10\nnudge swing -90\n", "stopped"),
+    ("nudge reach 33000\n", "stopped"),
+    ("dock L0\n", "ready"),
+    ("door open\nload 0\n", "resume"),
+    ("door closed\npark\n", "parked"),
+    ("depart\n", "departed"),
+  ] {
+    operator.send(lines)
+    heard.append(events_until(edit operator, last))
+  }
+
+  expected = "selected nudging stopped nudging stopped approaching slowing docked ready door hold "
+    + "resume door undocked parking parked departed"
+  if heard.join(" ") != expected { panic("wrong events: {heard}") }
+  for edit watcher in watchers {
+    if events_until(edit watcher, "departed") != heard { panic("a watcher heard something else") }
+  }
 
   if exec.stop(server, :term, 10s) is not :exited(0) { panic("the server didn't stop cleanly") }
 }
