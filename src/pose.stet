@@ -2,6 +2,7 @@
 // cab. Every length in this program is in millimeters.
 
 pub type Degrees = Decimal(2)
+pub type Percent = Decimal(2)
 
 // The tunnel's angle. At 0 it points straight out from the terminal, and it grows to the left.
 pub type Swing = Degrees where -90 <= it <= 90
@@ -32,7 +33,10 @@ pub fn Pose.nudged(self, nudge: Nudge) -> Pose? {
 pub fn to_float(angle: Degrees) -> F64 { F64(angle.units) / 100.0 }
 
 // The floor's slope as a percentage, which is positive if it rises toward the cab.
-pub fn Pose.slope_percent(self) -> F64 { 100.0 * F64(@height - pivot_height) / F64(@reach) }
+pub fn Pose.slope_percent(self) -> Percent {
+  Percent.from_ratio(100 * (@height - pivot_height), @reach, :half_even)
+    else panic("the reach is positive")
+}
 
 // The floor may rise or fall by 1 in 12.
 pub fn Pose.has_acceptable_slope(self) -> Bool { (@height - pivot_height).abs() * 12 <= @reach }
@@ -41,3 +45,4 @@ expect Pose { ..parked, height: each(3000, 5000) }.has_acceptable_slope()
 expect not Pose { ..parked, height: each(2999, 5001) }.has_acceptable_slope()
 expect parked.slope_percent() == 0.0
 expect Pose { swing: 0, reach: 20_000, height: 3000 }.slope_percent() == -5.0
+expect "{Pose { swing: 0, reach: 45_000, height: 3999 }.slope_percent()}" == "0.00"

@@ -125,6 +125,5 @@ fn describe_crossing(crossing: Crossing) -> Text {
 }
 
 fn describe_pose(pose: Pose) -> Text {
-  slope = pose.slope_percent().to_fixed(2)
-  "swing={pose.swing} reach={pose.reach} height={pose.height} slope={slope}"
+  "swing={pose.swing} reach={pose.reach} height={pose.height} slope={pose.slope_percent()}"
 }
