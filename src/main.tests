@@ -319,6 +319,22 @@ test "all watchers hear the same reports when callers act at once" with scenario
   })
 }
 
+test "a watcher that stops reading delays nobody, and is told when it has missed reports"
+    with scenarios {
+  with_server(() => {
+    order([select_a320])
+    _ = ask("slow", "watch")
+    for _ in 0..20 {
+      expect ask("a", "door open\ndoor closed\n".repeat(500)) == "ok\n".repeat(1000).trim_end()
+    }
+
+    reply = scenarios.write_bytes_until("slow", "", 10s, so_far => so_far.is_closed())
+    text = reply.bytes().utf8_lossy()
+    events = text.strip_suffix("error behind: goodbye\n") else panic("it wasn't told")
+    expect "event door open\nevent door closed\n".repeat(10_000).starts_with(events)
+  })
+}
+
 test "a blank line is skipped, and bad arguments keep the connection open" with scenarios {
   with_server(() => {
     expect ask("a", "\r\nstatus now\r\nstatus now") == "error usage: status\nerror usage: status"
