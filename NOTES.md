@@ -23,3 +23,23 @@
 5. The bridge never jumps, and it creeps when it's near the fuselage.
 6. A docked bridge follows the sill.
 7. A watcher is told every report, once and in order, or else is disconnected.
+
+## Other rules
+- Nothing is saved. After a restart the bridge is parked, the gate is empty, and dockings count from 1.
+- An aircraft can be selected, or depart, only while the bridge is parked. It arrives full, with its
+  door closed. To correct its stop, have it depart and select it again.
+- A stop is refused if the retracted bridge couldn't swing a full circle. So it can always park.
+- The clearance applies at every height, and a move is refused 25 mm short of it. A nudge may bring
+  the bridge within 20 mm of the fuselage.
+- There's one move at a time, and any caller may stop it. It goes on if its caller disconnects.
+- `door open` is accepted wherever the bridge is, and stops any move. Until `door closed`, every move
+  is refused, but a docked bridge still follows the sill. `stop` doesn't end that either.
+- A docking begins when a `dock` move reaches the door. An approach that's stopped isn't one, and nor
+  is nudging the bridge up to a door. Any move from a door ends the docking.
+- `park` when parked, and a nudge of 0, are accepted and do nothing.
+- Events aren't replayed, so a watcher that reconnects goes by the status that `watch` gives it. One
+  that falls 10,000 events behind gets `error behind`, and is disconnected.
+- An unknown command, or a line over 256 bytes, ends the connection. So do 15 silent minutes, unless
+  it's watching. Bad arguments get `error usage`, and a blank line gets nothing.
+- The server won't start if the fleet file has a mistake, such as a sill that the bridge can't reach.
+  An outline has at most 16 doors, 8 engines a side and 32 corners a polygon, and no length over 100 m.

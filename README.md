@@ -1,3 +1,98 @@
 # Passenger boarding bridge
 
-A TCP server that plays the boarding bridge at one gate. SPEC.md describes it.
+A TCP server that plays the boarding bridge at one gate, so that boarding notices can follow it.
+Callers say which aircraft has arrived and where it stopped, and then dock the bridge or nudge it by
+hand. It plans a way around the wings and engines, slows near the fuselage, follows the sill as the
+cabin empties, and reports when passengers may cross.
+
+    stet build
+    tmp/main --listen 127.0.0.1:9000 --fleet fleet.json --speed 10
+
+A docking takes about a minute, and `--speed` runs the bridge up to 100 times faster. There's no
+sign-in, so listen only where every caller is trusted. Connect with something like
+`nc 127.0.0.1 9000`, and type the lines that are marked `>`:
+
+    > watch
+    ok bridge=parked cross=no swing=0.00 reach=12000 height=4000 slope=0.00
+    > select A320 15000 18000 0
+    ok
+    event selected aircraft=A320
+    > nudge reach 30000
+    error wing_clearance: the move would enter the clearance around a wing
+    > dock L1
+    ok
+    event approaching at=L1
+    event slowing
+    event docked at=L1 docking=1
+    event ready docking=1 swing=35.90 reach=24689 height=3380 slope=-2.51
+    > door open
+    ok
+    event door open
+    > load 0
+    ok
+    event hold docking=1 reason=step
+    event resume docking=1
+    > park
+    error door_open: the aircraft's door is open
+
+## The gate
+Lengths are whole millimeters, and angles are degrees with up to two places. The origin is the
+bridge's pivot. The x axis points straight out from the terminal, y is to its left, and angles grow
+from x toward y. An aircraft parks nose in, and its doors face the bridge if its y is positive.
+
+| | |
+|-|-|
+| Travel | swing -90 to 90, reach 12,000 to 45,000, height 2000 to 6000 |
+| Parked | swing 0, reach 12,000, height 4000, which is the floor's height at the pivot |
+| Size | the tunnel is 3000 wide, and ends in a round cab that's as wide |
+| Speed | 500 a second, or 100 within 2000 of the fuselage. It lifts at 100 a second |
+| Clearance | 1500 around each wing and engine. It docks 50 from the door |
+| Crossing | the floor is within 25 of the sill, and slopes by at most 1 in 12 |
+
+[fleet.json](fleet.json) has three rough outlines. Each gives the fuselage's length and width, the
+doors on the left side with their sills' heights when the cabin is full and empty, and one side's
+wing and engines as polygons. A corner is `[aft of the nose, out from the center line]`.
+
+## The protocol
+Each request is a line, and gets one line back: `ok …`, or `error WORD: …`, which means that nothing
+changed. A move is answered when it starts. src/refusal.stet lists why a command can be refused.
+
+| Request | |
+|-|-|
+| `fleet` | Lists the aircraft and their doors |
+| `status` | Gives the bridge's state as `name=value` fields. `cross=yes` means that passengers may cross |
+| `watch` | Gives the status, and from then on sends every event to this connection |
+| `select AIRCRAFT X Y SKEW` | An aircraft has stopped with its nose at X, Y, and its tail turned by SKEW |
+| `dock DOOR` | Drives to a door, and then follows its sill |
+| `nudge swing\|reach\|height AMOUNT` | Moves one axis by that much, which may be negative |
+| `park` | Drives back to the parking place |
+| `stop` | Ends the current move |
+| `door open\|closed` | Says what the aircraft's door has done |
+| `load PERCENT` | Says how full the cabin is, which moves the sill |
+| `depart` | The aircraft has left |
+
+| Event | |
+|-|-|
+| `ready` | Passengers may cross, for the first time in this docking |
+| `hold`, `resume` | They may not, because of the `slope` or a `step` to the sill, and then they may again |
+| `undocked` | They may not, because the bridge is leaving the door |
+| `approaching`, `nudging`, `parking` | A move has begun |
+| `slowing` | The bridge has come near the fuselage |
+| `docked`, `stopped`, `parked` | The move has ended |
+| `selected`, `departed`, `door open`, `door closed` | A caller has said so |
+
+## What's proved
+These hold for any sequence of commands and ticks. The claims are in src/bridge.stet, src/route.stet
+and src/reports.stet.
+- While the aircraft's door is open, the bridge doesn't retract, extend, swing or undock.
+- No docking has two ready reports, and one that's safe to cross has had its one.
+- `ready` or `resume` is reported exactly when crossing becomes safe: the bridge is at its berth, level
+  with the sill, and not too steep. `hold` or `undocked` is reported whenever it stops being safe.
+- A docked bridge closes on the sill at full lifting speed until it's level.
+- The bridge only ever stands at a pose that has passed the clearance check. That check runs on every
+  tick of a route before the move starts, and a refused command changes nothing.
+- The bridge never exceeds its speed, which is the slow one wherever it's found to be near the fuselage.
+
+The geometry is only tested, against a plain model: the distances behind the last two rules, the way
+between two ticks, and that a berth is really at its door. So are the planner's finding a way
+whenever there is one, the protocol's text, and the delivery of events to watchers.
