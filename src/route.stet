@@ -39,10 +39,7 @@ pub fn through(aircraft: Aircraft?, start: Pose, waypoints: [Pose]) -> List<Pose
   claim if succeeds { result.last() == (waypoints.last() else start) }
 
   var poses: List<Pose> = [start], at = start
-  for index, waypoint in waypoints {
-    invariant poses.first() == start and poses.last() == at and is_safe(aircraft, poses)
-    invariant at == (waypoints[..index].last() else start)
-
+  for waypoint in waypoints {
     while at != waypoint {
       invariant poses.first() == start and poses.last() == at and is_safe(aircraft, poses)
       decreases remaining(at, waypoint)
