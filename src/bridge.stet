@@ -150,6 +150,14 @@ pub fn Bridge.obey(edit self, command: Command, outlines: [Outline]) fails Refus
     else => old @is_door_open
   }
 
+  // The aircraft stays where it stopped until it departs, and its load is the latest one reported.
+  claim if old @aircraft is not none and command is not :depart {
+    identical(@aircraft, old @aircraft)
+  }
+
+  claim if succeeds and command is :set_load(load) { @load == load }
+  claim if command is not :set_load(_) | :select(_, _) { @load == old @load }
+
   match command {
     :select(name, stop) => {
       outline = outlines.first_where(each => each.name == name) else fail Refusal.unknown_aircraft
@@ -242,7 +250,9 @@ fn Bridge.check_may_move(self) {
 // ## Time
 
 pub fn Bridge.tick(edit self) {
-  claim @is_door_open == old @is_door_open
+  // The other rules go by what callers have said of the aircraft, so time leaves that alone.
+  claim identical(@aircraft, old @aircraft)
+  claim @is_door_open == old @is_door_open and @load == old @load
 
   // **Leveling.** A docked bridge stays docked, and closes on the sill by 10 mm a tick.
   claim if old @motion is :docked(berth) {
