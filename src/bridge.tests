@@ -137,3 +137,22 @@ test "pushed by hand as far as it will go, the bridge stops outside each clearan
 
   panic("the bridge could still go further")
 }
+
+test "a bridge that's exactly at the limit beside a wing tip can still park" {
+  // At 30 degrees, the tunnel runs 8025 from the center line, and so 3025 from the tip.
+  wing: fleet.Polygon = [(10_000, 0), (12_000, 5000), (14_000, 0)]
+  outline = Outline { ..samples.outline("A320"), wing, engines: [] }
+  var bridge = Bridge.new()
+  for command in [
+    Command.select("A320", Stop { x: 16_050, y: 0, skew: -30 }),
+    :nudge(:swing(-40)),
+    :nudge(:reach(28_000)),
+    :nudge(:swing(10)),
+    :park,
+  ] {
+    bridge.obey(command, [outline])
+    bridge.run_checked(10_000)
+  }
+
+  expect bridge.activity() == :parked
+}

@@ -15,6 +15,10 @@ const slow_zone = 2000.0  // around the fuselage
 // Only the poses at each tick are checked. Half of the longest step covers the way between two.
 const step_margin = 25.0
 
+// Whole millimeters can put the tunnel's side exactly on a limit. Without this allowance, rounding
+// would put it inside at some reaches and outside at others, and the bridge couldn't retract.
+const rounding = 1e-6
+
 pub type Part = engine | wing | fuselage
 
 // The part of the aircraft that the bridge would be too close to.
@@ -32,7 +36,7 @@ pub fn leaves_room_to_swing(aircraft: Aircraft) -> Bool {
 }
 
 pub fn is_near_fuselage(aircraft: Aircraft?, at: Pose) -> Bool {
-  aircraft is some(present) and fuselage_gap(present, at) <= slow_zone
+  aircraft is some(present) and fuselage_gap(present, at) <= slow_zone + rounding
 }
 
 pub fn fuselage_gap(aircraft: Aircraft, at: Pose) -> F64 {
@@ -44,10 +48,13 @@ fn tunnel(at: Pose) -> Segment {
 }
 
 fn part_near(aircraft: Aircraft, line: Segment, radius: F64) -> Part? {
-  keep_out = radius + clearance + step_margin
+  keep_out = radius + clearance + step_margin - rounding
   if aircraft.engines.any(engine => line.distance_to_polygon(engine) < keep_out) { return :engine }
   if aircraft.wings.any(wing => line.distance_to_polygon(wing) < keep_out) { return :wing }
-  if distance_to_skin(aircraft, line) < radius + smallest_fuselage_gap { return :fuselage }
+  if distance_to_skin(aircraft, line) < radius + smallest_fuselage_gap - rounding {
+    return :fuselage
+  }
+
   none
 }
 

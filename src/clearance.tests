@@ -1,3 +1,5 @@
+import ./aircraft { Stop }
+import ./fleet
 import ./pose { Reach, Swing }
 import ./samples
 
@@ -29,4 +31,16 @@ test "an empty gate is clear everywhere" (at: Pose) { expect is_clear(none, at) 
 test "a nose inside the circle of the retracted bridge leaves no room to swing" {
   expect leaves_room_to_swing(samples.aircraft("A320", 13_521, 0))
   expect not leaves_room_to_swing(samples.aircraft("A320", 13_519, 0))
+}
+
+test "a tunnel that runs along the fuselage exactly at a limit is judged alike at every reach" {
+  far_wing: fleet.Polygon = [(60_000, 0), (62_000, 5000), (64_000, 0)]
+  long = fleet.Outline { ..samples.outline("A320"), length: 80_000, wing: far_wing, engines: [] }
+
+  // At 30 degrees, the center line is half of x from the tunnel's, so the gaps are 20 and 2000.
+  touching = Aircraft(long, Stop { x: 6990, y: 0, skew: -30 })
+  near = Aircraft(long, Stop { x: 10_950, y: 0, skew: -30 })
+  poses = List.filled_by(300, i => pose_at(-30, 15_000 + 100 * i))
+  expect poses.count(at => is_clear(touching, at)) == 300
+  expect poses.count(at => is_near_fuselage(near, at)) == 300
 }
