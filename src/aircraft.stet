@@ -21,8 +21,13 @@ pub type Aircraft {
   // The fuselage is everything within half its width of this.
   pub readonly spine: Segment,
 }
+  // The shapes that the bridge avoids are all of this outline's, on both sides, at this stop.
+  claim identical(@wings, @stop.place_pair(@outline.wing))
+  claim identical(@engines, @outline.engines.flat_map(engine => @stop.place_pair(engine)))
 
 pub fn Aircraft.new(outline: Outline, stop: Stop) -> Aircraft {
+  claim result.outline == outline and result.stop == stop
+
   radius = F64(outline.width) / 2.0
   Aircraft {
     outline,

@@ -59,10 +59,10 @@ pub type Bridge {
     move.poses.get(move.at) == @pose and route.is_safe(@aircraft, move.poses)
   }
 
-  // **Docking.** A docked bridge stands at its door's berth.
-  claim if @motion is :docked(berth) { @aircraft is not none and is_at(@pose, berth) }
+  // **Docking.** A docked bridge stands at the berth for a door of the aircraft at the gate.
+  claim if @motion is :docked(berth) { serves(berth, @aircraft) and is_at(@pose, berth) }
   claim if @motion is :moving(move) and move.purpose is :dock(berth) {
-    @aircraft is not none and move.poses.last() is some(end) and is_at(end, berth)
+    serves(berth, @aircraft) and move.poses.last() is some(end) and is_at(end, berth)
   }
 
   // A docking becomes ready as soon as it's safe to cross, and only then.
@@ -94,6 +94,13 @@ pub type Bridge {
 
 spec fn is_at(at: Pose, berth: Berth) -> Bool {
   at.swing == berth.swing and at.reach == berth.reach
+}
+
+// The berth's door is one of this aircraft's, so its sill is too, and it's where that door stopped.
+spec fn serves(berth: Berth, aircraft: Aircraft?) -> Bool {
+  aircraft is some(present)
+    and present.outline.doors.has(berth.door)
+    and planner.berth(present, berth.door) == berth
 }
 
 // The bridge is at a door, its floor is within 25 mm of the sill, and it slopes by at most 1 in 12.
@@ -150,6 +157,18 @@ pub fn Bridge.obey(edit self, command: Command, outlines: [Outline]) fails Refus
     else => old @is_door_open
   }
 
+  // **Selecting.** The outline that the caller named is placed at the stop that they gave.
+  claim if succeeds and command is :select(name, stop) {
+    @aircraft is some(arrival)
+      and outlines.has(arrival.outline)
+      and arrival.outline.name == name
+      and arrival.stop == stop
+      and @load == 100
+  }
+
+  claim if old @aircraft is none and command is not :select(_, _) { @aircraft is none }
+  claim if succeeds and command is :depart { @aircraft is none }
+
   // The aircraft stays where it stopped until it departs, and its load is the latest one reported.
   claim if old @aircraft is not none and command is not :depart {
     identical(@aircraft, old @aircraft)
@@ -157,6 +176,9 @@ pub fn Bridge.obey(edit self, command: Command, outlines: [Outline]) fails Refus
 
   claim if succeeds and command is :set_load(load) { @load == load }
   claim if command is not :set_load(_) | :select(_, _) { @load == old @load }
+
+  // The bridge sets off for the door that the caller named.
+  claim if succeeds and command is :dock(name) { @activity() == :approaching(name) }
 
   match command {
     :select(name, stop) => {
