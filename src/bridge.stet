@@ -26,6 +26,11 @@ pub type Purpose = nudge | park | dock(Berth)
 // A route, and how far along it the bridge is. It's frozen because each change copies the bridge.
 pub data Move { purpose: Purpose, poses: Frozen<List<Pose>>, at: Size = 0 }
 
+spec fn Move.goal(self) -> Pose? { @poses.last() }
+
+// Even a move that begins at its goal takes a tick to end.
+spec fn Move.ticks_left(self) -> Int { max(@poses.size - 1 - @at, 1) }
+
 pub type Motion = resting | moving(Move) | docked(Berth)
 
 // What the bridge is doing, as a caller sees it.
@@ -177,8 +182,21 @@ pub fn Bridge.obey(edit self, command: Command, outlines: [Outline]) fails Refus
   claim if succeeds and command is :set_load(load) { @load == load }
   claim if command is not :set_load(_) | :select(_, _) { @load == old @load }
 
-  // The bridge sets off for the door that the caller named.
-  claim if succeeds and command is :dock(name) { @activity() == :approaching(name) }
+  // **Setting off.** The bridge heads for where the caller sent it, and stops when it's told to.
+  claim if succeeds {
+    match command {
+      :dock(name) => @activity() == :approaching(name)
+        and @motion is :moving(move)
+        and move.purpose is :dock(berth)
+        and move.goal() == berth.at_height(berth.door.sill(@load))
+      :park => if (old self).is_parked() { @is_parked() } else { @is_heading(:park, pose.parked) }
+      :nudge(nudge) => @pose.nudged(nudge) is some(goal)
+        and if goal == @pose { @motion == old @motion } else { @is_heading(:nudge, goal) }
+      :stop | :open_door => @motion
+        == if old @motion is :moving(_) { :resting } else { old @motion }
+      :select(_, _) | :depart | :close_door | :set_load(_) => @motion == old @motion
+    }
+  }
 
   match command {
     :select(name, stop) => {
@@ -206,6 +224,10 @@ pub fn Bridge.obey(edit self, command: Command, outlines: [Outline]) fails Refus
       if crossing_at(@motion, @pose, @load) is :yes { @last_ready = @dockings }
     }
   }
+}
+
+spec fn Bridge.is_heading(self, purpose: Purpose, goal: Pose) -> Bool {
+  @motion is :moving(move) and move.purpose == purpose and move.goal() == goal
 }
 
 fn Bridge.select(edit self, take arrival: Aircraft) {
@@ -276,6 +298,18 @@ pub fn Bridge.tick(edit self) {
   claim identical(@aircraft, old @aircraft)
   claim @is_door_open == old @is_door_open and @load == old @load
 
+  // A resting bridge stays still.
+  claim if old @motion is :resting { identical(self, old self) }
+
+  // **Progress.** Each tick takes a move one pose further, and its last tick ends it at its goal.
+  claim if old @motion is :moving(move) {
+    if move.ticks_left() == 1 {
+      @has_finished(move)
+    } else {
+      @motion == :moving(Move { ..move, at: move.at + 1 })
+    }
+  }
+
   // **Leveling.** A docked bridge stays docked, and closes on the sill by 10 mm a tick.
   claim if old @motion is :docked(berth) {
     spec sill = berth.door.sill(@load)
@@ -301,4 +335,55 @@ pub fn Bridge.tick(edit self) {
   }
 
   if crossing_at(@motion, @pose, @load) is :yes { @last_ready = @dockings }
+}
+
+spec fn Bridge.has_finished(self, move: Move) -> Bool {
+  move.goal() == @pose and match move.purpose {
+    :dock(berth) => @motion == :docked(berth)
+    :nudge | :park => @motion is :resting
+  }
+}
+
+// ## Whole moves
+
+// The bridge once it has carried out a command, if no other command comes meanwhile. The server
+// doesn't call this, which is here to state what many ticks in a row do.
+pub fn Bridge.carried_out(self, command: Command, outlines: [Outline]) -> Bridge fails Refusal {
+  claim terminates
+
+  // **Arrival.** An accepted `dock` ends in a new docking at that door, with passengers let across.
+  claim if succeeds and command is :dock(name) {
+    result.activity() is :docked(door, docking)
+      and door == name
+      and docking == @dockings + 1
+      and result.crossing() is :yes
+  }
+
+  claim if succeeds and command is :park { result.activity() is :parked }
+  claim if succeeds and command is :nudge(nudge) { @pose.nudged(nudge) == result.pose }
+
+  var bridge = copy self
+  bridge.obey(command, outlines)
+  spec start = bridge
+  while bridge.motion is :moving(_) {
+    invariant bridge.load == start.load
+    invariant if start.motion is :moving(first) {
+      if bridge.motion is :moving(move) {
+        move.purpose == first.purpose
+          and move.goal() == first.goal()
+          and bridge.dockings == @dockings
+      } else {
+        bridge.has_finished(first)
+          and if first.purpose is :dock(_) { bridge.dockings == @dockings + 1 }
+      }
+    } else {
+      identical(bridge, start)
+    }
+
+    decreases if bridge.motion is :moving(move) { move.ticks_left() } else { 0 }
+
+    bridge.tick()
+  }
+
+  bridge
 }

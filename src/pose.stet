@@ -23,6 +23,16 @@ pub type Nudge = swing(Degrees) | reach(Int) | height(Int)
 
 // Returns none if that's beyond the bridge's travel.
 pub fn Pose.nudged(self, nudge: Nudge) -> Pose? {
+  // One axis changes by just that much, unless that would take it out of its range.
+  spec swing = @swing.units + if nudge is :swing(amount) { amount.units } else { 0 }
+  spec reach = @reach + if nudge is :reach(amount) { amount } else { 0 }
+  spec height = @height + if nudge is :height(amount) { amount } else { 0 }
+  claim if swing.abs() <= 9000 and 12_000 <= reach <= 45_000 and 2000 <= height <= 6000 {
+    result is some(to) and to.swing.units == swing and to.reach == reach and to.height == height
+  } else {
+    result is none
+  }
+
   match nudge {
     :swing(amount) => Pose { ..self, swing: try Swing.of(try amount.checked_add(@swing)) }
     :reach(amount) => Pose { ..self, reach: try Reach.of(try amount.checked_add(@reach)) }
