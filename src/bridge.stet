@@ -152,6 +152,15 @@ pub fn Bridge.obey(edit self, command: Command, outlines: [Outline]) fails Refus
   // A command that's refused changes nothing.
   claim if fails { identical(self, old self) }
 
+  // **Acceptance.** A command isn't refused without a reason.
+  claim if (old self).must_accept(command, outlines) { succeeds }
+
+  // There's one move at a time, and an aircraft comes or goes only while the bridge is parked.
+  claim if succeeds and command is :dock(_) | :park | :nudge(_) { (old self).is_free_to_move() }
+  claim if succeeds and command is :select(_, _) | :depart {
+    (old self).must_accept(command, outlines)
+  }
+
   // Only time moves the bridge.
   claim @pose == old @pose
 
@@ -226,6 +235,46 @@ pub fn Bridge.obey(edit self, command: Command, outlines: [Outline]) fails Refus
   }
 }
 
+spec fn Bridge.must_accept(self, command: Command, outlines: [Outline]) -> Bool {
+  match command {
+    :select(name, stop) => outlines.first_where(each => each.name == name) is some(outline)
+      and @can_select(Aircraft(outline, stop))
+    :depart => @aircraft is not none and @is_parked() and not @is_door_open
+    :dock(name) => @can_dock(name)
+    :park => @can_park()
+    :nudge(nudge) => @can_nudge(nudge)
+    :stop => true
+    :open_door | :close_door | :set_load(_) => @aircraft is not none
+  }
+}
+
+spec fn Bridge.can_select(self, arrival: Aircraft) -> Bool {
+  @aircraft is none
+    and @is_parked()
+    and clearance.leaves_room_to_swing(arrival)
+    and is_clear(arrival, @pose)
+}
+
+spec fn Bridge.can_dock(self, name: Name) -> Bool {
+  @is_free_to_move()
+    and not (@motion is :docked(current) and current.door.name == name)
+    and @aircraft is some(aircraft)
+    and aircraft.outline.doors.first_where(each => each.name == name) is some(door)
+    and planner.berth(aircraft, door) is some(berth)
+    and 12 * (door.sill(@load) - 4000).abs() <= berth.reach
+    and planner.has_way(@aircraft, @pose, berth.at_height(door.sill(@load)))
+}
+
+spec fn Bridge.can_park(self) -> Bool {
+  @is_free_to_move() and planner.has_way(@aircraft, @pose, pose.parked)
+}
+
+spec fn Bridge.can_nudge(self, nudge: Nudge) -> Bool {
+  @is_free_to_move() and @pose.nudged(nudge) is some(goal) and route.is_open(@aircraft, @pose, goal)
+}
+
+spec fn Bridge.is_free_to_move(self) -> Bool { not @is_door_open and @motion is not :moving(_) }
+
 spec fn Bridge.is_heading(self, purpose: Purpose, goal: Pose) -> Bool {
   @motion is :moving(move) and move.purpose == purpose and move.goal() == goal
 }
@@ -249,6 +298,8 @@ fn Bridge.depart(edit self) {
 }
 
 fn Bridge.dock(edit self, name: Name) {
+  claim if (old self).can_dock(name) { succeeds }
+
   aircraft = @aircraft else fail Refusal.no_aircraft
   door =
     aircraft.outline.doors.first_where(each => each.name == name) else fail Refusal.unknown_door
@@ -263,6 +314,8 @@ fn Bridge.dock(edit self, name: Name) {
 }
 
 fn Bridge.park(edit self) {
+  claim if (old self).can_park() { succeeds }
+
   @check_may_move()
   if @is_parked() { return }
   poses = route.through(@aircraft, @pose, planner.waypoints(@aircraft, @pose, pose.parked))
@@ -270,9 +323,15 @@ fn Bridge.park(edit self) {
 }
 
 fn Bridge.nudge(edit self, nudge: Nudge) {
+  claim if (old self).can_nudge(nudge) { succeeds }
+
   @check_may_move()
   goal = @pose.nudged(nudge) else fail Refusal.beyond_travel
   if goal == @pose { return }
+  prove if route.is_open(@aircraft, @pose, goal) { route.can_drive(@aircraft, @pose, goal) } by {
+    route.open_way_can_be_driven(@aircraft, @pose, goal)
+  }
+
   poses = route.through(@aircraft, @pose, [goal])
   @motion = :moving(Move { purpose: :nudge, poses: Frozen.of(poses) })
 }

@@ -4,10 +4,10 @@
 // A shorter tunnel covers only ground that a longer one does, so retracting is always safe. Any
 // clear pose can therefore be reached by retracting far enough, swinging, and extending.
 import ./aircraft { Aircraft }
-import ./clearance { is_near_fuselage }
+import ./clearance { is_clear, is_near_fuselage }
 import ./fleet { Door }
 import ./pose { Degrees, Height, Pose, Reach, Swing, shortest_reach }
-import ./route
+import ./route { can_drive }
 
 const docked_gap = 50.0  // between the cab and the door
 const retract_increment = 500
@@ -28,16 +28,52 @@ pub fn berth(aircraft: Aircraft, door: Door) -> Berth? {
   Berth { door, swing: try Swing.of(swing), reach: try Reach.of(reach) }
 }
 
+// Nothing would be in the way of retracting fully, swinging and extending to the goal.
+pub spec fn has_way(aircraft: Aircraft?, from: Pose, goal: Pose) -> Bool {
+  every at: Pose {
+    if at.reach == 12_000 or is_short_of(at, from) or is_short_of(at, goal) {
+      is_clear(aircraft, at)
+    }
+  }
+}
+
+spec fn is_short_of(at: Pose, end: Pose) -> Bool { at.swing == end.swing and at.reach <= end.reach }
+
 // The height is set during the swing, so the last leg comes straight in, level with the goal.
 pub fn waypoints(aircraft: Aircraft?, from: Pose, goal: Pose) -> List<Pose> {
   claim result.last() == goal
 
+  // **Planning.** If the long way round is clear, so is the way that's chosen.
+  claim if has_way(aircraft, from, goal) { route.can_drive_through(aircraft, from, result) }
+
   reach = reach_for_swing(aircraft, from, goal)
-  [Pose { ..from, reach }, Pose { ..goal, reach }, goal]
+  retracted = Pose { ..from, reach }
+  swung = Pose { ..goal, reach }
+  prove if has_way(aircraft, from, goal) {
+    can_drive(aircraft, from, retracted)
+      and can_drive(aircraft, retracted, swung)
+      and can_drive(aircraft, swung, goal)
+  } by {
+    route.open_way_can_be_driven(aircraft, from, retracted)
+    route.open_way_can_be_driven(aircraft, swung, goal)
+    if reach == shortest_reach {
+      route.open_way_can_be_driven(aircraft, retracted, swung)
+    } else {
+      route.heights_are_ignored(aircraft, retracted, swung, from.height)
+    }
+  }
+
+  [retracted, swung, goal]
 }
 
 // Retracts no further than it has to for the swing to keep well away from the aircraft.
 fn reach_for_swing(aircraft: Aircraft?, from: Pose, goal: Pose) -> Reach {
+  claim result <= min(from.reach, goal.reach)
+  claim if result > shortest_reach {
+    spec retracted = Pose { ..from, reach: result }
+    can_drive(aircraft, retracted, Pose { ..retracted, swing: goal.swing })
+  }
+
   var reach: Int = min(from.reach, goal.reach)
   while reach > shortest_reach {
     if can_swing_freely(aircraft, Pose { ..from, reach }, goal.swing) { return reach }

@@ -33,14 +33,72 @@ pub spec fn is_safe(aircraft: Aircraft?, poses: [Pose]) -> Bool {
   }
 }
 
+// Every pose between the two is clear.
+pub spec fn is_open(aircraft: Aircraft?, from: Pose, to: Pose) -> Bool {
+  every at: Pose {
+    if is_between(at, from, to) { is_clear(aircraft, at) }
+  }
+}
+
+// This goes by the ground plan, as the clearance does.
+spec fn is_between(at: Pose, from: Pose, to: Pose) -> Bool {
+  min(from.swing.units, to.swing.units) <= at.swing.units <= max(from.swing.units, to.swing.units)
+    and min(from.reach, to.reach) <= at.reach <= max(from.reach, to.reach)
+}
+
+// Each pose that the bridge would stand at on its way to the goal is clear.
+pub spec fn can_drive(aircraft: Aircraft?, from: Pose, goal: Pose) -> Bool {
+  decreases remaining(from, goal)
+
+  if from == goal { return true }
+  next = next_pose(aircraft, from, goal)
+  is_clear(aircraft, next) and can_drive(aircraft, next, goal)
+}
+
+pub spec fn can_drive_through(aircraft: Aircraft?, start: Pose, waypoints: [Pose]) -> Bool {
+  every i in 0..waypoints.size {
+    can_drive(aircraft, if i == 0 { start } else { waypoints[i - 1] }, waypoints[i])
+  }
+}
+
+pub proof fn open_way_can_be_driven(aircraft: Aircraft?, from: Pose, goal: Pose) {
+  require is_open(aircraft, from, goal)
+  claim can_drive(aircraft, from, goal)
+  decreases remaining(from, goal)
+
+  if from != goal {
+    open_way_can_be_driven(aircraft, next_pose(aircraft, from, goal), goal)
+  }
+}
+
+// A way that can be driven on the level can also be driven between any two heights.
+pub proof fn heights_are_ignored(aircraft: Aircraft?, from: Pose, goal: Pose, level: Height) {
+  require is_clear(aircraft, from)
+  require can_drive(aircraft, Pose { ..from, height: level }, Pose { ..goal, height: level })
+  claim can_drive(aircraft, from, goal)
+  decreases remaining(from, goal)
+
+  if from != goal {
+    heights_are_ignored(aircraft, next_pose(aircraft, from, goal), goal, level)
+  }
+}
+
 // The route that goes to each waypoint in turn.
 pub fn through(aircraft: Aircraft?, start: Pose, waypoints: [Pose]) -> List<Pose> fails Refusal {
   claim if succeeds { result.first() == start and is_safe(aircraft, result) }
   claim if succeeds { result.last() == (waypoints.last() else start) }
 
+  // A route is refused exactly when something is in its way.
+  claim succeeds == can_drive_through(aircraft, start, waypoints)
+
   var poses: List<Pose> = [start], at = start
-  for waypoint in waypoints {
+  for index, waypoint in waypoints {
+    invariant at == if index == 0 { start } else { waypoints[index - 1] }
+    invariant can_drive_through(aircraft, start, waypoints[..index])
+
+    spec from = at
     while at != waypoint {
+      invariant can_drive(aircraft, at, waypoint) == can_drive(aircraft, from, waypoint)
       invariant poses.first() == start and poses.last() == at and is_safe(aircraft, poses)
       decreases remaining(at, waypoint)
 
@@ -54,7 +112,7 @@ pub fn through(aircraft: Aircraft?, start: Pose, waypoints: [Pose]) -> List<Pose
 }
 
 fn next_pose(aircraft: Aircraft?, from: Pose, goal: Pose) -> Pose {
-  claim is_paced(aircraft, from, result)
+  claim is_paced(aircraft, from, result) and is_between(result, from, goal)
   claim if from != goal { remaining(result, goal) < remaining(from, goal) }
 
   fast = step_toward(from, goal, full_step)
