@@ -116,11 +116,27 @@ pub spec fn is_safe_to_cross(motion: Motion, at: Pose, load: Load) -> Bool {
     and 12 * (at.height - 4000).abs() <= at.reach
 }
 
+// Why a docked bridge can't be crossed. If both are wrong, it's the slope.
+pub spec fn Bridge.is_held_by(self, hazard: Hazard) -> Bool {
+  is_steep = 12 * (@pose.height - 4000).abs() > @pose.reach
+  @motion is :docked(berth) and match hazard {
+    :slope => is_steep
+    :step => not is_steep and (@pose.height - berth.door.sill(@load)).abs() > 25
+  }
+}
+
 pub fn Bridge.new() -> Bridge { Bridge {} }
 
 fn Bridge.is_parked(self) -> Bool { @motion is :resting and @pose == pose.parked }
 
 pub fn Bridge.activity(self) -> Activity {
+  claim (result is :parked) == (@motion is :resting and @pose == pose.parked)
+  claim if @motion is :docked(berth) {
+    result == :docked(berth.door.name, @dockings)
+  } else {
+    result is not :docked(_, _)
+  }
+
   match @motion {
     :resting => if @is_parked() { :parked } else { :stopped }
     :moving(move) => match move.purpose {
@@ -135,6 +151,7 @@ pub fn Bridge.activity(self) -> Activity {
 pub fn Bridge.crossing(self) -> Crossing {
   // **Crossing.** Passengers may cross exactly when it's safe.
   claim (result is :yes) == is_safe_to_cross(@motion, @pose, @load)
+  claim every hazard: Hazard { (result == :hold(hazard)) == @is_held_by(hazard) }
 
   crossing_at(@motion, @pose, @load)
 }

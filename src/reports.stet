@@ -48,12 +48,65 @@ spec fn is_truthful(reports: [Report], before: Bridge, after: Bridge) -> Bool {
     and if is_safe(after) { not warns } else { warns or not is_safe(before) }
 }
 
+// **Contents.** A change is reported by each report that's due, once, and by no other.
+spec fn is_exact(reports: [Report], before: Bridge, after: Bridge) -> Bool {
+  every report: Report {
+    reports.count(each => each == report) == if is_due(report, before, after) { 1 } else { 0 }
+  }
+}
+
+spec fn is_due(report: Report, before: Bridge, after: Bridge) -> Bool {
+  has_become_safe = is_safe(after) and not is_safe(before)
+  match report {
+    :selected(name) =>
+      before.aircraft is none and after.aircraft is some(arrival) and arrival.outline.name == name
+    :departed => before.aircraft is not none and after.aircraft is none
+    :door(is_open) => before.is_door_open != is_open and after.is_door_open == is_open
+    :activity(activity) => before.activity() != activity and after.activity() == activity
+    :slowing => not is_near_fuselage(after.aircraft, before.pose)
+      and is_near_fuselage(after.aircraft, after.pose)
+    :ready(docking, floor) => has_become_safe
+      and before.last_ready < docking
+      and docking == after.dockings
+      and floor == after.pose
+    :resume(docking) =>
+      has_become_safe and before.last_ready == docking and docking == after.dockings
+    :hold(docking, hazard) =>
+      not before.is_held_by(hazard) and after.is_held_by(hazard) and docking == after.dockings
+    :undocked(docking) =>
+      before.motion is :docked(_) and after.motion is not :docked(_) and docking == before.dockings
+  }
+}
+
+spec fn is_about_crossing(report: Report) -> Bool {
+  report is :ready(_, _) | :resume(_) | :hold(_, _) | :undocked(_)
+}
+
+// These two are for claims, which can't call a method that edits.
+fn obeyed(take bridge: Bridge, command: Command, outlines: [Outline]) -> Bridge? {
+  bridge.obey(command, outlines) catch _ { return none }
+  bridge
+}
+
+fn ticked(take bridge: Bridge) -> Bridge {
+  bridge.tick()
+  bridge
+}
+
 pub fn Reporter.new() -> Reporter { Reporter { bridge: Bridge.new() } }
 
 pub fn Reporter.obey(edit self, command: Command, outlines: [Outline]) -> List<Report>
     fails Refusal {
   claim if succeeds { @history == old @history + result }
   claim if succeeds { is_truthful(result, old @bridge, @bridge) }
+  claim if succeeds { is_exact(result, old @bridge, @bridge) }
+
+  // The bridge alone decides what becomes of a command.
+  claim if obeyed(old @bridge, command, outlines) is some(after) {
+    succeeds and identical(@bridge, after)
+  } else {
+    fails and identical(self, old self)
+  }
 
   before = copy @bridge
   @bridge.obey(command, outlines)
@@ -65,6 +118,8 @@ pub fn Reporter.obey(edit self, command: Command, outlines: [Outline]) -> List<R
 pub fn Reporter.tick(edit self) -> List<Report> {
   claim @history == old @history + result
   claim is_truthful(result, old @bridge, @bridge)
+  claim is_exact(result, old @bridge, @bridge)
+  claim identical(@bridge, ticked(old @bridge))
 
   before = copy @bridge
   @bridge.tick()
@@ -88,7 +143,11 @@ fn between(before: Bridge, after: Bridge) -> List<Report> {
 
 // Everything that isn't about crossing.
 fn general_news(before: Bridge, after: Bridge) -> List<Report> {
-  claim result.all(report => report is not :ready(_, _) | :resume(_) | :hold(_, _) | :undocked(_))
+  claim result.all(report => not is_about_crossing(report))
+  claim every report: Report {
+    result.count(each => each == report)
+      == if is_due(report, before, after) and not is_about_crossing(report) { 1 } else { 0 }
+  }
 
   var news = List<Report>()
   if before.aircraft is none and after.aircraft is some(arrival) {
