@@ -1,5 +1,7 @@
+import random
 import ./aircraft { Stop }
 import ./fleet
+import ./plain { Gaps, Plan, precision }
 import ./pose { Reach, Swing }
 import ./samples
 
@@ -43,4 +45,64 @@ test "a tunnel that runs along the fuselage exactly at a limit is judged alike a
   poses = List.filled_by(300, i => pose_at(-30, 15_000 + 100 * i))
   expect poses.count(at => is_clear(touching, at)) == 300
   expect poses.count(at => is_near_fuselage(near, at)) == 300
+}
+
+// ## Against the plain model
+
+// The rules as NOTES.md gives them, with each limit moved out by `slack`.
+fn part_too_close(gaps: Gaps, slack: F64) -> Part? {
+  if gaps.engine < 1525.0 + slack { return :engine }
+  if gaps.wing < 1525.0 + slack { return :wing }
+  if gaps.fuselage < 20.0 + slack { :fuselage } else { none }
+}
+
+fn check_pose(aircraft: Aircraft, at: Pose) {
+  gaps = plain.plan(aircraft.outline, aircraft.stop, at).gaps()
+  found = obstruction(aircraft, at)
+  expect found == part_too_close(gaps, -precision) or found == part_too_close(gaps, precision)
+  expect (fuselage_gap(aircraft, at) - gaps.fuselage).abs() <= precision
+  if (gaps.fuselage - 2000.0).abs() > precision {
+    expect is_near_fuselage(aircraft, at) == (gaps.fuselage < 2000.0)
+  }
+}
+
+// Checks the two poses, a millimeter apart, where `test` first becomes true as the bridge extends.
+fn check_limit(aircraft: Aircraft, swing: Swing, test: fn(Pose) -> Bool) {
+  var short = 12_000, long = 45_000
+  while long - short > 1 {
+    middle = (short + long) / 2
+    if test(pose_at(swing, middle)) { long = middle } else { short = middle }
+  }
+
+  check_pose(aircraft, pose_at(swing, short))
+  check_pose(aircraft, pose_at(swing, long))
+}
+
+test "around any aircraft, the clearances and the slow zone end where the model says" (seed: u32) {
+  set_time_limit(120s)
+  var rng = random.new(seed), parts_met = Set<Part>()
+  while parts_met.size < Part.all.size {
+    aircraft = samples.random_aircraft(edit rng)
+    at = samples.random_pose(edit rng)
+    check_pose(aircraft, at)
+    check_limit(aircraft, at.swing, each => not is_clear(aircraft, each))
+    check_limit(aircraft, at.swing, each => is_near_fuselage(aircraft, each))
+    if obstruction(aircraft, at) is some(part) { parts_met.add(part) }
+  }
+}
+
+test "an aircraft leaves room to swing exactly when the model says" (seed: u32) {
+  set_time_limit(120s)
+  var rng = random.new(seed), answers = Set<Bool>()
+  while answers.size < 2 {
+    aircraft = samples.random_aircraft(edit rng)
+    gaps = Plan { outline: aircraft.outline, stop: aircraft.stop, swing: 0.0, reach: 0.0 }.gaps()
+    if leaves_room_to_swing(aircraft) {
+      expect part_too_close(gaps, 12_000.0 - precision) is none
+    } else {
+      expect part_too_close(gaps, 12_000.0 + precision) is not none
+    }
+
+    answers.add(leaves_room_to_swing(aircraft))
+  }
 }
