@@ -1,49 +1,35 @@
-// Plays random shifts at the gate, and checks each tick against a plain model of the ground plan,
-// which measures from samples along the tunnel and uses none of the program's geometry.
+// Plays random shifts at the gate, and checks each tick against the plain model of the ground plan.
+import random
+import ./plain { Plan, precision }
 import ./pose { Degrees }
 import ./samples
 
-type Spot = (F64, F64)
+fn Aircraft.plan(self, at: Pose) -> Plan { plain.plan(@outline, @stop, at) }
 
-// A point along the tunnel, as its distances aft of the nose and out from the center line.
-fn on_outline(stop: Stop, degrees: F64, distance: F64) -> Spot {
-  x = distance * degrees.to_radians().cos() - F64(stop.x)
-  y = distance * degrees.to_radians().sin() - F64(stop.y)
-  bearing = y.atan2(x) - (F64(stop.skew.units) / 100.0).to_radians()
-  (x.hypot(y) * bearing.cos(), (x.hypot(y) * bearing.sin()).abs())
-}
-
-// Points on a polygon's edges, at most 250 apart.
-fn rim(polygon: fleet.Polygon) -> List<Spot> {
-  var spots = List<Spot>()
-  for index, (aft, out) in polygon {
-    (next_aft, next_out) = polygon[(index + 1) % polygon.size]
-    count = ((next_aft - aft).abs() + (next_out - out).abs()) / 250 + 1
-    for i in 0..count {
-      share = F64(i) / F64(count)
-      spots.push((F64(aft) + share * F64(next_aft - aft), F64(out) + share * F64(next_out - out)))
-    }
-  }
-
-  spots
-}
-
-// The tunnel is 1500 in radius, and the clearance is 1500 more.
-fn check_ground_plan(aircraft: Aircraft, degrees: F64, reach: F64) {
-  outline = aircraft.outline
-  keep_out = rim(outline.wing) + outline.engines.flat_map(engine => rim(engine))
-  radius = F64(outline.width) / 2.0
-  for i in 1..=40 {
-    (aft, out) = on_outline(aircraft.stop, degrees, reach * F64(i) / 40.0)
-    expect keep_out.all(spot => (spot.0 - aft).powi(2) + (spot.1 - out).powi(2) >= 9e6)
-    expect (aft - aft.clamp(radius, F64(outline.length) - radius)).hypot(out) > radius + 1500.0
-  }
-}
-
+// The middle of the cab is straight out from the door, by its own radius and 50 more.
 fn check_at_door(aircraft: Aircraft, at: Pose, door: fleet.Door) {
-  (aft, out) = on_outline(aircraft.stop, F64(at.swing.units) / 100.0, F64(at.reach))
-  expect (aft - F64(door.aft)).abs() <= 5.0
-  expect (out - F64(aircraft.outline.width) / 2.0 - 1550.0).abs() <= 5.0
+  (along, left) = aircraft.plan(at).spot(F64(door.aft), F64(aircraft.outline.width) / 2.0 + 1550.0)
+  expect (along - F64(at.reach)).hypot(left) <= 5.0
+}
+
+fn check_step(aircraft: Aircraft, from: Pose, to: Pose) {
+  start = aircraft.plan(from)
+  end = aircraft.plan(to)
+
+  // The program itself doesn't look between two ticks.
+  halfway = Plan {
+    ..start,
+    swing: (start.swing + end.swing) / 2.0,
+    reach: (start.reach + end.reach) / 2.0,
+  }
+
+  gaps = halfway.gaps()
+  expect gaps.engine >= 1500.0 and gaps.wing >= 1500.0 and gaps.fuselage > 0.0
+
+  turn = (end.swing - start.swing).to_radians()
+  traveled = (end.reach * turn.cos() - start.reach).hypot(end.reach * turn.sin())
+  is_near = min(start.fuselage_gap(), end.fuselage_gap()) < 2000.0
+  expect traveled <= precision + if is_near { 10.0 } else { 50.0 }
 }
 
 fn Bridge.run_checked(edit self, ticks: Int) {
@@ -53,13 +39,7 @@ fn Bridge.run_checked(edit self, ticks: Int) {
     aircraft = @aircraft else continue
     if @motion is :docked(berth) { check_at_door(aircraft, @pose, berth.door) }
     if @pose == from { return }
-
-    // Halfway between two ticks, where the program itself doesn't look.
-    check_ground_plan(
-      aircraft,
-      F64(from.swing.units + @pose.swing.units) / 200.0,
-      F64(from.reach + @pose.reach) / 2.0,
-    )
+    check_step(aircraft, from, @pose)
   }
 }
 
@@ -77,6 +57,41 @@ type Turn = Degrees where -20 <= it <= 20
 type Model = a320 | b789 | e175
 type Action = extend | swing_left | swing_right | dock_first | dock_last | park | door | load(Load)
 
+fn Bridge.play_shift(edit self, outline: Outline, actions: [(Action, u8)]) {
+  for (action, seconds) in actions {
+    match action {
+      :extend => @push(amount => :reach(amount))
+      :swing_left => @push(amount => :swing(Degrees.units(amount)))
+      :swing_right => @push(amount => :swing(Degrees.units(-amount)))
+
+      // These are sometimes refused, and the checks hold either way.
+      :dock_first => @obey(:dock(outline.doors[0].name), []) catch _ {}
+      :dock_last => @obey(:dock(outline.doors[outline.doors.size - 1].name), []) catch _ {}
+      :park => @obey(:park, []) catch _ {}
+      :door => @obey(if @is_door_open { :close_door } else { :open_door }, [])
+      :load(load) => @obey(:set_load(load), [])
+    }
+
+    @run_checked(10 * Int(seconds))
+  }
+
+  for command in [Command.close_door, Command.stop, Command.park] { @obey(command, []) }
+  @run_checked(10_000)
+  expect @activity() == :parked
+}
+
+// The model measures every edge at every tick, so these have few. clearance.tests tries the most.
+fn Bridge.select_any(edit self, edit rng: random.Rng) -> Aircraft {
+  loop {
+    aircraft = samples.random_aircraft(edit rng, most_corners: 6)
+    @obey(:select(aircraft.outline.name, aircraft.stop), [aircraft.outline]) catch :too_close {
+      continue
+    }
+
+    return aircraft
+  }
+}
+
 test "the bridge keeps its distance through any shift, and can always park" (
   model: Model,
   x: X,
@@ -88,27 +103,54 @@ test "the bridge keeps its distance through any shift, and can always park" (
   outline = samples.outline(model.name.upper_ascii())
   var bridge = Bridge.new()
   bridge.obey(:select(outline.name, Stop { x, y, skew }), [outline]) catch :too_close { return }
+  bridge.play_shift(outline, actions)
+}
 
-  for (action, seconds) in actions {
-    match action {
-      :extend => bridge.push(amount => :reach(amount))
-      :swing_left => bridge.push(amount => :swing(Degrees.units(amount)))
-      :swing_right => bridge.push(amount => :swing(Degrees.units(-amount)))
+test "the same holds beside an aircraft of any shape, facing any way" (
+  seed: u32,
+  actions: [(Action, u8); 3],
+) {
+  set_time_limit(120s)
+  var rng = random.new(seed), bridge = Bridge.new()
+  aircraft = bridge.select_any(edit rng)
+  bridge.play_shift(aircraft.outline, actions)
+}
 
-      // These are sometimes refused, and the checks hold either way.
-      :dock_first => bridge.obey(:dock(outline.doors[0].name), []) catch _ {}
-      :dock_last => bridge.obey(:dock(outline.doors[outline.doors.size - 1].name), []) catch _ {}
-      :park => bridge.obey(:park, []) catch _ {}
-      :door => bridge.obey(if bridge.is_door_open { :close_door } else { :open_door }, [])
-      :load(load) => bridge.obey(:set_load(load), [])
+test "any aircraft's door is served, unless the model finds the reason that it's refused" (
+  seed: u32,
+) {
+  set_time_limit(120s)
+  var rng = random.new(seed), bridge = Bridge.new()
+  loop {
+    aircraft = bridge.select_any(edit rng)
+    door = rng.choice(aircraft.outline.doors) else panic("an outline has a door")
+    bridge.obey(:dock(door.name), []) catch refusal {
+      expect is_fair(refusal, aircraft, door)
+      bridge.obey(:depart, [])
+      continue
     }
 
-    bridge.run_checked(10 * Int(seconds))
+    bridge.run_checked(100_000)
+    expect bridge.activity() == :docked(door.name, 1) and bridge.crossing() == :yes
+    expect bridge.pose.height == door.sill_full
+    return
   }
+}
 
-  for command in [Command.close_door, Command.stop, Command.park] { bridge.obey(command, []) }
-  bridge.run_checked(10_000)
-  expect bridge.activity() == :parked
+// Whether the refusal is true of a parked bridge that's sent to this door. A berth is rounded to
+// 0.01 degrees, which can move it by 4.
+fn is_fair(refusal: Refusal, aircraft: Aircraft, door: fleet.Door) -> Bool {
+  parked = aircraft.plan(pose.parked)
+  (x, y) = parked.spot(F64(door.aft), F64(aircraft.outline.width) / 2.0 + 1550.0)
+  berth = Plan { ..parked, swing: y.atan2(x).to_degrees(), reach: x.hypot(y) }
+  match refusal {
+    :beyond_travel => berth.swing.abs() > 90.0 or not (12_000.0 <= berth.reach <= 45_000.0)
+    :too_steep => 12.0 * F64(door.sill_full - 4000).abs() > berth.reach
+    :engine_clearance => berth.gaps().engine < 1525.0 + 4.0
+    :wing_clearance => berth.gaps().wing < 1525.0 + 4.0
+    :hits_fuselage => berth.gaps().fuselage < 20.0 + 4.0
+    else => false
+  }
 }
 
 test "each aircraft is served at its first door, wherever it stops near the mark" {
