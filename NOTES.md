@@ -41,5 +41,6 @@
   that falls 10,000 events behind gets `error behind`, and is disconnected.
 - An unknown command, or a line over 256 bytes, ends the connection. So do 15 silent minutes, unless
   it's watching. Bad arguments get `error usage`, and a blank line gets nothing.
+- A line that isn't finished is never obeyed, and a silent minute partway through one ends any connection.
 - The server won't start if the fleet file has a mistake, such as a sill that the bridge can't reach.
   An outline has at most 16 doors, 8 engines a side and 32 corners a polygon, and no length over 100 m.

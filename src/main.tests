@@ -351,6 +351,61 @@ test "an unknown command or a very long line closes the connection" with scenari
   })
 }
 
+fn is_closed(connection: Str) -> Bool { write_bytes(connection, "", 1s).is_closed() }
+
+test "15 silent minutes end a connection, unless it's watching" with scenarios {
+  with_server(() => {
+    expect not is_closed("mute")
+    for caller in ["quiet", "talker"] { _ = ask(caller, "status") }
+    _ = ask("board", "watch")
+    callers = ["mute", "quiet", "talker", "board"]
+
+    wait(14m + 50s)
+    expect callers.filter(caller => is_closed(caller)).is_empty()
+    _ = ask("talker", "status")
+    wait(10s)
+    expect callers.filter(caller => is_closed(caller)) == ["mute", "quiet"]
+
+    // The time counts from a caller's latest line.
+    wait(14m + 40s)
+    expect not is_closed("talker")
+    wait(10s)
+    expect is_closed("talker")
+
+    order([select_a320])
+    expect heard("board") == ["event selected aircraft=A320"]
+  })
+}
+
+test "a silent minute partway through a line ends even a watcher, and the line isn't obeyed"
+    with scenarios {
+  with_server(() => {
+    _ = ask("a", each("status", "watch"))
+    _ = write_bytes("a", "nudge reach 100", 1s)
+    wait(55s)
+    expect not is_closed("a")
+    wait(5s)
+    expect is_closed("a") and status("bridge") == "parked"
+  })
+}
+
+test "a line that's cut off by a disconnection isn't obeyed" with scenarios {
+  with_server(() => {
+    order([select_a320])
+    _ = write_bytes("a", "load 10", 1s)  // It was going to be 100.
+    close("a")
+    wait(1s)
+    expect status("load") == "100"
+  })
+}
+
+test "a line may have 256 bytes, and no more" with scenarios {
+  with_server(() => {
+    expect ask("a", "stop".pad_end(256)) == "ok"
+    expect ask("a", "stop".pad_end(257)) == "error too_long: goodbye"
+  })
+}
+
 test "a shutdown doesn't wait for an idle caller or a watcher" with scenarios {
   with_server(() => {
     expect ask("board", "watch").starts_with("ok")
