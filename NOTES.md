@@ -36,11 +36,13 @@
   is refused, but a docked bridge still follows the sill. `stop` doesn't end that either.
 - A docking begins when a `dock` move reaches the door. An approach that's stopped isn't one, and nor
   is nudging the bridge up to a door. Any move from a door ends the docking.
+- A `dock` that begins near the fuselage first backs out of the slow zone, even if it's lined up.
 - `park` when parked, and a nudge of 0, are accepted and do nothing.
 - Events aren't replayed, so a watcher that reconnects goes by the status that `watch` gives it. One
-  that falls 10,000 events behind gets `error behind`, and is disconnected.
+  that falls over 10,000 events behind gets `error behind`, and is disconnected.
 - An unknown command, or a line over 256 bytes, ends the connection. So do 15 silent minutes, unless
   it's watching. Bad arguments get `error usage`, and a blank line gets nothing.
-- A line that isn't finished is never obeyed, and a silent minute partway through one ends any connection.
+- A line that isn't finished is never obeyed, and a silent minute partway through one ends any
+  connection.
 - The server won't start if the fleet file has a mistake, such as a sill that the bridge can't reach.
   An outline has at most 16 doors, 8 engines a side and 32 corners a polygon, and no length over 100 m.

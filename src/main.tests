@@ -276,6 +276,76 @@ test "a watcher follows a whole turnaround, and other callers aren't sent it" wi
   })
 }
 
+test "a later docking's events carry its number, the true reasons and the real pose"
+    with scenarios {
+  with_server(() => {
+    // Turned side on, the aircraft has its door's berth straight ahead, at a reach of 17,000. There
+    // the floor is too steep for the full cabin's sill, at 2540, but not for the empty one's.
+    order(["select E175 20055 4300 -90", "load 0", "dock L1"])
+    wait(60s)
+    _ = ask("board", "watch")
+    for line in ["nudge reach -100", "dock L1", "door open", "load 100"] {
+      order([line])
+      wait(60s)
+    }
+
+    expect ask("a", "status")
+      == "ok bridge=docked at=L1 docking=2 cross=no reason=slope swing=0.00 "
+        + "reach=17000 height=2540 slope=-8.59 aircraft=E175 gap=50 door=open load=100 sill=2540"
+    for line in ["load 0", "door closed", "park"] {
+      order([line])
+      wait(5s)
+    }
+
+    expect heard("board") == [
+      "event undocked docking=1",
+      "event nudging",
+      "event stopped",
+      "event approaching at=L1",
+      "event slowing",
+      "event docked at=L1 docking=2",
+      "event ready docking=2 swing=0.00 reach=17000 height=2640 slope=-8.00",
+      "event door open",
+      "event hold docking=2 reason=step",
+      "event hold docking=2 reason=slope",
+      "event hold docking=2 reason=step",
+      "event resume docking=2",
+      "event door closed",
+      "event undocked docking=2",
+      "event parking",
+    ]
+  })
+}
+
+test "a watcher that joins amid changes is sent just those that came after its status"
+    with scenarios {
+  with_server(() => {
+    // Each of these leaves a different status, so the status shows how many came before it.
+    changes = "{select_a320}\ndoor open\nload 50\ndoor closed"
+    events = ["event selected aircraft=A320", "event door open", "event door closed"]
+    (_, first, second) = simulate(
+      only: [],
+      () => tasks.all(
+        () => ask("a", changes),
+        () => ask("first", "watch"),
+        () => ask("second", "watch"),
+      ),
+    )
+    for (board, reply) in [("first", first), ("second", second)] {
+      lines = reply.lines().map(line => copy line) + heard(board)
+      missed = match lines[0].cut_text(" door=").1 else "" {
+        "" => 0
+        "closed load=100" => 1
+        "open load=100" | "open load=50" => 2
+        "closed load=50" => 3
+        else => panic("{lines[0]}")
+      }
+
+      expect lines[1..].join("\n") == events[missed..].join("\n")
+    }
+  })
+}
+
 test "a watcher that comes late gets the status, and no second ready report" with scenarios {
   with_server(() => {
     order([select_a320, "dock L1"])
