@@ -25,3 +25,24 @@ test "a mistake in the fleet file is rejected" {
   expect complaint("[11200, 4550], [11200, 6950], ", "").contains("3 to 32 corners")
   expect complaint("engines", "engine").contains("engine")
 }
+
+test "an outline may be as large as its limits, and no larger" {
+  (extra, is_accepted) = each((0, true), (1, false))
+
+  // These bring the A320 to 16 doors, 8 engines, 32 corners and 100 m.
+  doors = List.filled_by(
+    14 + extra,
+    i => `{ "name": "D` + "{i}" + `", "aft": 5000, "sill_full": 3000, "sill_empty": 3000 }, `,
+  )
+  engines = "[[0, 0], [0, 1], [1, 0]], ".repeat(7 + extra)
+  corners = "[20000, 17000], ".repeat(27 + extra)
+  for (before, added) in [
+    (`{ "name": "L4"`, doors.join("")),
+    ("[[11200, 4550]", engines),
+    ("[20700, 17900]", corners),
+  ] {
+    expect (complaint(before, added + before) == "accepted") == is_accepted
+  }
+
+  expect (complaint("37600", "{100_000 + extra}") == "accepted") == is_accepted
+}

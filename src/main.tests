@@ -1,6 +1,8 @@
 // These tests run the real main on a simulated network and clock.
 import tasks
-import server/scenarios { checkpoint, close, send_sigterm, wait, write_bytes }
+import server/scenarios {
+  checkpoint, close, kill, run_command, send_sigterm, start, wait, write_bytes,
+}
 import ./samples
 
 const arguments: [Str; 4] = ["--listen", "127.0.0.1:8090", "--fleet", "fleet.json"]
@@ -484,5 +486,31 @@ test "a shutdown doesn't wait for an idle caller or a watcher" with scenarios {
     send_sigterm()
     expect since.exit_codes() == [0]
     expect checkpoint().at - since.at < 1000
+  })
+}
+
+test "a faster bridge reports every tick's changes, and a restart forgets everything"
+    with scenarios {
+  with_server(() => {
+    _ = ask("slow", "watch")
+    order([select_a320, "dock L1", "load 0"])
+    wait(80s)
+    events = heard("slow")
+    expect events.size == 6 and events[5].starts_with("event ready docking=1")
+
+    kill()
+    start(["--listen", "127.0.0.1:8090", "--fleet", "fleet.json", "--speed", "100"])
+    _ = ask("fast", "watch")
+    expect ask("a", "{select_a320}\ndock L1\nload 0") == "ok\nok\nok"
+    wait(800ms)
+    expect heard("fast") == events
+  })
+}
+
+test "the server won't start with a sill that the bridge can't reach" with scenarios {
+  broken = samples.fleet_file.replace("3380", "1999")
+  scenarios.run(main, autostart: false, files: [("fleet.json", broken)], () => {
+    ended = run_command(arguments.join(" "))
+    expect ended.exit_code == 2 and ended.stderr.contains("sill_full")
   })
 }
