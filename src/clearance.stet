@@ -26,7 +26,20 @@ pub fn obstruction(aircraft: Aircraft?, at: Pose) -> Part? {
   part_near(try aircraft, tunnel(at), bridge_radius)
 }
 
-pub fn is_clear(aircraft: Aircraft?, at: Pose) -> Bool { obstruction(aircraft, at) is none }
+pub fn is_clear(aircraft: Aircraft?, at: Pose) -> Bool {
+  // **Limits.** Every wing and engine counts. The figures here are the rules', so that a slip in a
+  // constant can't move them: 1500 of tunnel, and 1525 beyond it or 20 from the fuselage.
+  claim if aircraft is some(present) {
+    result
+      == not (present.wings.any(wing => tunnel(at).distance_to_polygon(wing) < 3025.0 - 1e-6)
+        or present.engines.any(engine => tunnel(at).distance_to_polygon(engine) < 3025.0 - 1e-6)
+        or distance_to_skin(present, tunnel(at)) < 1520.0 - 1e-6)
+  } else {
+    result
+  }
+
+  obstruction(aircraft, at) is none
+}
 
 // Whether the bridge, fully retracted, can swing to any angle. If so, it can always get back to its
 // parking place.
@@ -36,6 +49,8 @@ pub fn leaves_room_to_swing(aircraft: Aircraft) -> Bool {
 }
 
 pub fn is_near_fuselage(aircraft: Aircraft?, at: Pose) -> Bool {
+  claim result == (aircraft is some(present) and fuselage_gap(present, at) <= 2000.0 + 1e-6)
+
   aircraft is some(present) and fuselage_gap(present, at) <= slow_zone + rounding
 }
 
