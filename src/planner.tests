@@ -15,6 +15,12 @@ test "a berth follows where the aircraft actually stopped" {
   expect berth(samples.aircraft("A320", -20_000, 18_000), door) is none
 }
 
+test "a door that's right on the pivot, or as far off as a stop can be, has no berth" {
+  (x, y) = each((-5000, 3525), (200_000, 200_000), (-200_000, -200_000), (-200_000, 3525))
+  aircraft = samples.aircraft("A320", x, y, skew: each(0, 180, -180))
+  expect berth(aircraft, aircraft.outline.doors[0]) is none
+}
+
 test "with nothing in the way, the bridge retracts no further than its goal" {
   aircraft = samples.aircraft("A320", 15_000, 18_000)
   start = Pose { swing: 10, reach: 30_000, height: 4000 }
