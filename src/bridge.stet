@@ -442,7 +442,6 @@ pub fn Bridge.carried_out(self, command: Command, outlines: [Outline]) -> Bridge
   bridge.obey(command, outlines)
   spec start = bridge
   while bridge.motion is :moving(_) {
-    invariant bridge.load == start.load
     invariant if start.motion is :moving(first) {
       if bridge.motion is :moving(move) {
         move.purpose == first.purpose

@@ -54,9 +54,10 @@ pub fn waypoints(aircraft: Aircraft?, from: Pose, goal: Pose) -> List<Pose> {
       and can_drive(aircraft, retracted, swung)
       and can_drive(aircraft, swung, goal)
   } by {
-    route.open_way_can_be_driven(aircraft, from, retracted)
-    route.open_way_can_be_driven(aircraft, swung, goal)
+    route.open_way_can_be_driven(aircraft, from, retracted)  // Retracting stays short of `from`.
+    route.open_way_can_be_driven(aircraft, swung, goal)      // Extending stays short of the goal.
     if reach == shortest_reach {
+      // A full retraction clears every swing, and any other reach has been tried on the level.
       route.open_way_can_be_driven(aircraft, retracted, swung)
     } else {
       route.heights_are_ignored(aircraft, retracted, swung, from.height)
