@@ -23,6 +23,8 @@
 5. The bridge never jumps, and it creeps when it's near the fuselage.
 6. A docked bridge follows the sill.
 7. A watcher is told every report, once and in order, or else is disconnected.
+8. A docking is at the door that was named, on the aircraft at the gate, and its reports are true of it.
+9. A command is refused only for a reason, and a move that's accepted arrives unless it's stopped.
 
 ## Other rules
 - Nothing is saved. After a restart the bridge is parked, the gate is empty, and dockings count from 1.
@@ -30,7 +32,7 @@
   door closed. To correct its stop, have it depart and select it again.
 - A stop is refused if the retracted bridge couldn't swing a full circle. So it can always park.
 - The clearance applies at every height, and a move is refused 25 mm short of it. A nudge may bring
-  the bridge within 20 mm of the fuselage.
+  the bridge within 20 mm of the fuselage. A pose that's exactly on a limit is allowed.
 - There's one move at a time, and any caller may stop it. It goes on if its caller disconnects.
 - `door open` is accepted wherever the bridge is, and stops any move. Until `door closed`, every move
   is refused, but a docked bridge still follows the sill. `stop` doesn't end that either.

@@ -82,17 +82,49 @@ changed. A move is answered when it starts. src/refusal.stet lists why a command
 | `selected`, `departed`, `door open`, `door closed` | A caller has said so |
 
 ## What's proved
-These hold for any sequence of commands and ticks. The claims are in src/bridge.stet, src/route.stet
-and src/reports.stet.
+These hold for any outlines, and any sequence of commands and ticks. Most of the claims are in
+src/bridge.stet and src/reports.stet, and `stet prove --list-claims` lists them.
+
+**Keeping safe**
 - While the aircraft's door is open, the bridge doesn't retract, extend, swing or undock.
+- The bridge only ever stands at a pose that has passed the clearance check, which holds its measured
+  distance from the fuselage and from each wing and engine to the limits. That check is made at run
+  time, on every tick of a route, before the move starts.
+- The bridge never exceeds its speed, which is the slow one wherever it's measured to be within 2000
+  of the fuselage.
+
+**Doing as it's told**
+- `select` puts the named outline at the given stop, where it stays until it departs.
+- A docking is at the berth that's worked out for the named door of that aircraft, and goes by that
+  door's sill. A docked bridge closes on the sill at full lifting speed until it's level.
+- Every tick takes a move one step further, until it ends or there's a `stop` or a `door open`. Either
+  of those stops it at once, and a stopped or parked bridge stays still.
+- If no other command comes meanwhile, an accepted `dock` ends docked and safe to cross, a `park` ends
+  parked, and a `nudge` ends with its one axis moved by just that amount.
+- With the door closed and no move under way, a move within the bridge's travel is accepted if its
+  way passes the clearance check. For `dock` and `park`, it's enough that retracting fully, swinging
+  and extending would. A `dock` also needs an acceptable slope, and a door that it isn't docked at.
+- The other commands are accepted whenever the rules in NOTES.md allow, and a refused command changes
+  nothing.
+
+**Reporting**
 - No docking has two ready reports, and one that's safe to cross has had its one.
 - `ready` or `resume` is reported exactly when crossing becomes safe: the bridge is at its berth, level
   with the sill, and not too steep. `hold` or `undocked` is reported whenever it stops being safe.
-- A docked bridge closes on the sill at full lifting speed until it's level.
-- The bridge only ever stands at a pose that has passed the clearance check. That check runs on every
-  tick of a route before the move starts, and a refused command changes nothing.
-- The bridge never exceeds its speed, which is the slow one wherever it's found to be near the fuselage.
+- All four carry their docking's number. `ready` gives the bridge's real pose, and `hold` gives the
+  true reason, which is `slope` if both apply, and comes again if the reason changes.
+- Each change gives every report that's due, once, and no other.
 
-The geometry is only tested, against a plain model: the distances behind the last two rules, the way
-between two ticks, and that a berth is really at its door. So are the planner's finding a way
-whenever there is one, the protocol's text, and the delivery of events to watchers.
+## What's only tested
+The proofs stop at these.
+- **The geometry,** which is in floating point: where an outline's shapes and berths lie, the
+  distances that are measured from them, and the way between two ticks. So it's also only tested that
+  retracting is always clear, and hence that the bridge can always park. The tests compare it with a
+  plain model, src/plain.tests, on random outlines with up to 8 engines a side, which stand on either
+  side of the bridge and face any way.
+- **Smaller things about a move:** that it goes as fast as it may, that the sill moves evenly with the
+  load, which reason a refusal gives, and when the bridge is called `nudging`, `parking` or `stopped`.
+- **Everything on a connection:** the text of requests, replies and events, the events' order and
+  their delivery to watchers, callers that act at once, and the limits on lines and on silence.
+- **Starting up:** the options and the fleet file.
+- **That nothing panics.** The claims are about calls that return.
