@@ -104,8 +104,9 @@ src/bridge.stet and src/reports.stet, and `stet prove --list-claims` lists them.
 - With the door closed and no move under way, a move within the bridge's travel is accepted if its
   way passes the clearance check. For `dock` and `park`, it's enough that retracting fully, swinging
   and extending would. A `dock` also needs an acceptable slope, and a door that it isn't docked at.
-- The other commands are accepted whenever the rules in NOTES.md allow, and a refused command changes
-  nothing.
+- `stop` is always accepted, and `door` and `load` are whenever there's an aircraft. A parked bridge
+  accepts `depart` with the door closed, and at an empty gate a `select` that's measured to leave room.
+- A refused command changes nothing.
 
 **Reporting**
 - No docking has two ready reports, and one that's safe to cross has had its one.
@@ -118,10 +119,11 @@ src/bridge.stet and src/reports.stet, and `stet prove --list-claims` lists them.
 ## What's only tested
 The proofs stop at these.
 - **The geometry,** which is in floating point: where an outline's shapes and berths lie, the
-  distances that are measured from them, and the way between two ticks. So it's also only tested that
-  retracting is always clear, and hence that the bridge can always park. The tests compare it with a
-  plain model, src/plain.tests, on random outlines with up to 8 engines a side, which stand on either
-  side of the bridge and face any way.
+  distances that are measured from them, whether a door is within the bridge's travel, whether a stop
+  leaves room to swing, and the way between two ticks. So it's also only tested that retracting is
+  always clear, and hence that the bridge can always park. The tests compare it with a plain model,
+  src/plain.tests, on random outlines with up to 8 engines a side, which stand on either side of the
+  bridge and face any way.
 - **Smaller things about a move:** that it goes as fast as it may, that the sill moves evenly with the
   load, which reason a refusal gives, and when the bridge is called `nudging`, `parking` or `stopped`.
 - **Everything on a connection:** the text of requests, replies and events, the events' order and
