@@ -297,6 +297,8 @@ spec fn Bridge.is_heading(self, purpose: Purpose, goal: Pose) -> Bool {
 }
 
 fn Bridge.select(edit self, take arrival: Aircraft) {
+  claim succeeds == (old self).can_select(old arrival)
+
   if @aircraft is not none { fail Refusal.occupied }
   if not @is_parked() { fail Refusal.not_parked }
   if not clearance.leaves_room_to_swing(arrival) or not is_clear(arrival, @pose) {
