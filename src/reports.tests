@@ -47,6 +47,21 @@ test "if the sill sinks during the approach, ready waits for the slope" {
   expect reporter.settle() == [:ready(1, floor_at(2584))]
 }
 
+test "nobody is invited onto a floor that's on its way to being too steep" {
+  // At this load the sill is at 2570. Going down to it, the floor passes 2590, which is within a
+  // step of the sill and not yet too steep.
+  var reporter = with_low_sill(0)
+  _ = reporter.order(:dock("L1"))
+  _ = reporter.order(:set_load(70))
+  expect reporter.settle()
+    == [:slowing, :activity(:docked("L1", 1)), :hold(1, :step), :hold(1, :slope)]
+
+  _ = reporter.order(:set_load(50))
+  expect reporter.settle() == [:ready(1, floor_at(2590))]
+  expect reporter.order(:set_load(70)) == [:hold(1, :slope)]
+  expect reporter.settle().is_empty()
+}
+
 test "backing off by hand ends a docking, and only a new request starts the next" {
   var reporter = with_low_sill(0)
   _ = reporter.order(:dock("L1"))
