@@ -395,6 +395,11 @@ pub fn Bridge.tick(edit self) {
       and (@pose.height - sill).abs() == max((old @pose.height - sill).abs() - 10, 0)
   }
 
+  // **No false start.** Once passengers may cross, the bridge's own movement never makes it unsafe.
+  claim if is_safe_to_cross(old @motion, old @pose, @load) {
+    is_safe_to_cross(@motion, @pose, @load)
+  }
+
   match edit @motion {
     :resting => {}
     :docked(berth) => @pose = route.lift_toward(@pose, berth.door.sill(@load))
