@@ -19,7 +19,7 @@
 2. The bridge never retracts, or swings away, while the aircraft's door is open.
 3. Each docking is reported ready once, as soon as it's safe to cross, and never again.
 4. Passengers are never told that they may cross unless the bridge is at the door, its floor is level
-   with the sill, and its slope is acceptable.
+   with the sill, and its slope is acceptable and will stay so until a caller changes something.
 5. The bridge never jumps, and it creeps when it's near the fuselage.
 6. A docked bridge follows the sill.
 7. A watcher is told every report, once and in order, or else is disconnected.

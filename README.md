@@ -47,7 +47,7 @@ from x toward y. An aircraft parks nose in, and its doors face the bridge if its
 | Size | the tunnel is 3000 wide, and ends in a round cab that's as wide |
 | Speed | 500 a second, or 100 within 2000 of the fuselage. It lifts at 100 a second |
 | Clearance | 1500 around each wing and engine. It docks 50 from the door |
-| Crossing | the floor is within 25 of the sill, and slopes by at most 1 in 12 |
+| Crossing | the floor is within 25 of the sill, and slopes by at most 1 in 12, both now and at the sill's height |
 
 [fleet.json](fleet.json) has three rough outlines. Each gives the fuselage's length and width, the
 doors on the left side with their sills' heights when the cabin is full and empty, and one side's
@@ -112,8 +112,10 @@ src/bridge.stet and src/reports.stet, and `stet prove --list-claims` lists them.
 - No docking has two ready reports, and one that's safe to cross has had its one.
 - `ready` or `resume` is reported exactly when crossing becomes safe: the bridge is at its berth, level
   with the sill, and not too steep. `hold` or `undocked` is reported whenever it stops being safe.
+- Once passengers may cross, only a command can end that. The bridge's own leveling never does.
 - All four carry their docking's number. `ready` gives the bridge's real pose, and `hold` gives the
-  true reason, which is `slope` if both apply, and comes again if the reason changes.
+  true reason, and comes again if the reason changes. It's `step` if the floor is over 25 from the
+  sill and isn't yet too steep, and otherwise `slope`.
 - Each change gives every report that's due, once, and no other.
 
 ## What's only tested

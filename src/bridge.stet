@@ -108,20 +108,26 @@ spec fn serves(berth: Berth, aircraft: Aircraft?) -> Bool {
     and planner.berth(present, berth.door) == berth
 }
 
-// The bridge is at a door, its floor is within 25 mm of the sill, and it slopes by at most 1 in 12.
+// The bridge is at a door, and its floor is within 25 mm of the sill. It slopes by at most 1 in 12,
+// both now and once it has reached the sill.
 pub spec fn is_safe_to_cross(motion: Motion, at: Pose, load: Load) -> Bool {
   motion is :docked(berth)
     and is_at(at, berth)
     and (at.height - berth.door.sill(load)).abs() <= 25
     and 12 * (at.height - 4000).abs() <= at.reach
+    and 12 * (berth.door.sill(load) - 4000).abs() <= at.reach
 }
 
-// Why a docked bridge can't be crossed. If both are wrong, it's the slope.
+// Why a docked bridge can't be crossed. A floor that's already too steep comes before a step.
 pub spec fn Bridge.is_held_by(self, hazard: Hazard) -> Bool {
+  :docked(berth) = @motion else return false
+  sill = berth.door.sill(@load)
   is_steep = 12 * (@pose.height - 4000).abs() > @pose.reach
-  @motion is :docked(berth) and match hazard {
-    :slope => is_steep
-    :step => not is_steep and (@pose.height - berth.door.sill(@load)).abs() > 25
+  will_be_steep = 12 * (sill - 4000).abs() > @pose.reach
+  has_step = (@pose.height - sill).abs() > 25
+  match hazard {
+    :slope => is_steep or (will_be_steep and not has_step)
+    :step => has_step and not is_steep
   }
 }
 
@@ -158,9 +164,13 @@ pub fn Bridge.crossing(self) -> Crossing {
 
 fn crossing_at(motion: Motion, at: Pose, load: Load) -> Crossing {
   :docked(berth) = motion else return :not_docked
+  sill = berth.door.sill(load)
   if not at.has_acceptable_slope() { return :hold(:slope) }
-  if (at.height - berth.door.sill(load)).abs() > max_step_to_sill { return :hold(:step) }
-  :yes
+  if (at.height - sill).abs() > max_step_to_sill { return :hold(:step) }
+
+  // The floor is about to reach the sill, so its slope has to be acceptable there too.
+  leveled = Pose { ..at, height: sill }
+  if leveled.has_acceptable_slope() { :yes } else { :hold(:slope) }
 }
 
 // ## Commands
