@@ -26,6 +26,11 @@ test "a mistake in the fleet file is rejected" {
   expect complaint("engines", "engine").contains("engine")
 }
 
+test "an engine whose corners are out of order is rejected" {
+  expect complaint("[28000, 11700], [28000, 8100]", "[28000, 8100], [28000, 11700]")
+    .contains("edges that cross")
+}
+
 test "an outline may be as large as its limits, and no larger" {
   (extra, is_accepted) = each((0, true), (1, false))
 
