@@ -1,3 +1,5 @@
+import math { tau }
+import random
 import ./samples
 
 // Returns why the sample fleet is rejected after an edit.
@@ -29,6 +31,33 @@ test "a mistake in the fleet file is rejected" {
 test "an engine whose corners are out of order is rejected" {
   expect complaint("[28000, 11700], [28000, 8100]", "[28000, 8100], [28000, 11700]")
     .contains("edges that cross")
+}
+
+type CornerCount = Int where 3 <= it <= 32
+
+// Any other order would leave part of the shape outside its outline, and so unprotected.
+test "a round shape is accepted exactly when its corners go round it in order" (
+  count: CornerCount,
+  seed: u32,
+) {
+  var rng = random.new(seed), order = List.filled_by(count, i => i)
+  if rng.chance(0.5) { order.reverse() }
+  for _ in 0..rng.below(3) { order.swap(rng.below(count), rng.below(count)) }
+  steps = List.filled_by(count, i => (order[(i + 1) % count] - order[i]).floor_mod(count))
+  goes_round = steps.all(step => step == 1 or step == count - 1)
+
+  radius = F64(rng.between(500, 50_000))
+  start = rng.float()
+  corners = order.map(i => {
+    angle = tau * (start + F64(i) / F64(count))
+    "[{(radius + radius * angle.cos()).round()}, {(radius + radius * angle.sin()).round()}]"
+  })
+
+  wing = "[12000, 0], [20700, 17900], [22200, 17900], [19000, 6300], [19000, 0]"
+  engine = "[11200, 4550], [11200, 6950], [15600, 6950], [15600, 4550]"
+  for shape in [wing, engine] {
+    expect (complaint(shape, corners.join(", ")) == "accepted") == goes_round
+  }
 }
 
 test "an outline may be as large as its limits, and no larger" {
