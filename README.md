@@ -52,6 +52,7 @@ from x toward y. An aircraft parks nose in, and its doors face the bridge if its
 [fleet.json](fleet.json) has three rough outlines. Each gives the fuselage's length and width, the
 doors on the left side with their sills' heights when the cabin is full and empty, and one side's
 wing and engines as polygons. A corner is `[aft of the nose, out from the center line]`.
+List the corners in order round the shape, since a polygon whose edges cross is rejected.
 
 ## The protocol
 Each request is a line, and gets one line back: `ok …`, or `error WORD: …`, which means that nothing

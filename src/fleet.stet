@@ -1,5 +1,6 @@
 // The outlines of the aircraft that use this gate, as the fleet file gives them.
 import json { Json }
+import ./geometry { Point }
 import ./pose { Height }
 
 // A name has to pass as one word of the protocol.
@@ -11,7 +12,13 @@ pub type Name = Text
 pub type Length = Int where 0 <= it <= 100_000
 
 // Each corner is a distance aft of the nose, and a distance out from the center line.
-pub type Polygon = List<(Length, Length)> where 3 <= it.size <= 32, "must have 3 to 32 corners"
+pub type Polygon = List<(Length, Length)>
+  where 3 <= it.size <= 32, "must have 3 to 32 corners",
+    not is_tangled(it), "has edges that cross, so its corners are out of order"
+
+fn is_tangled(corners: [(Length, Length)]) -> Bool {
+  geometry.has_crossing_edges(corners.map(((aft, out)) => Point { x: F64(aft), y: F64(out) }))
+}
 
 // A door on the left side. Its sill's height depends on how full the cabin is.
 pub data Door { name: Name, aft: Length, sill_full: Height, sill_empty: Height }

@@ -33,6 +33,11 @@ test "an engine whose corners are out of order is rejected" {
     .contains("edges that cross")
 }
 
+test "a shape may have a notch, a corner along an edge, or its first corner again at the end" {
+  added = each("[13000, 6500]", "[13000, 4550]", "[11200, 4550]")
+  expect complaint("[15600, 4550]", "[15600, 4550], {added}") == "accepted"
+}
+
 type CornerCount = Int where 3 <= it <= 32
 
 // Any other order would leave part of the shape outside its outline, and so unprotected.

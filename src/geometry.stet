@@ -29,7 +29,7 @@ pub fn Segment.distance_to_point(self, point: Point) -> F64 {
 }
 
 pub fn Segment.distance_to_segment(self, other: Segment) -> F64 {
-  if @separates_ends_of(other) and other.separates_ends_of(self) { return 0.0 }
+  if @crosses(other) { return 0.0 }
 
   // Segments that don't cross are closest at an end of one of them.
   min(
@@ -47,6 +47,16 @@ pub fn Segment.distance_to_polygon(self, corners: [Point]) -> F64 {
   }
 
   nearest
+}
+
+// Edges that only touch don't count, so a corner may be repeated.
+pub fn has_crossing_edges(corners: [Point]) -> Bool {
+  edges = List.filled_by(corners.size, index => edge(corners, index))
+  edges.any(first => edges.any(second => first.crosses(second)))
+}
+
+fn Segment.crosses(self, other: Segment) -> Bool {
+  @separates_ends_of(other) and other.separates_ends_of(self)
 }
 
 // Positive if the point is to the left of the segment's line, and negative if it's to the right.

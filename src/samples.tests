@@ -67,7 +67,8 @@ fn random_polygon(edit rng: Rng, length: Int, radius: Int, most_corners: Int) ->
     corners.push((aft + whole(distance * angle.cos()), out + whole(distance * angle.sin())))
   }
 
-  corners
+  // Once in a while, rounding puts two corners out of order.
+  Polygon.of(corners) else random_polygon(edit rng, length, radius, most_corners)
 }
 
 fn whole(length: F64) -> Int {
