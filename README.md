@@ -102,6 +102,8 @@ src/bridge.stet and src/reports.stet, and `stet prove --list-claims` lists them.
   of those stops it at once, and a stopped or parked bridge stays still.
 - If no other command comes meanwhile, an accepted `dock` ends docked and safe to cross, a `park` ends
   parked, and a `nudge` ends with its one axis moved by just that amount.
+- A `nudge` never overshoots or moves another axis on its way, so it can't go around anything.
+- A `dock` is refused if the bridge is already docked at that door.
 - With the door closed and no move under way, a move within the bridge's travel is accepted if its
   way passes the clearance check. For `dock` and `park`, it's enough that retracting fully, swinging
   and extending would. A `dock` also needs an acceptable slope, and a door that it isn't docked at.

@@ -234,6 +234,14 @@ pub fn Bridge.obey(edit self, command: Command, outlines: [Outline]) fails Refus
     }
   }
 
+  // A nudge never goes around something, and so never moves another axis on its way.
+  claim if succeeds and command is :nudge(nudge) and @motion is :moving(move) {
+    @pose.nudged(nudge) is some(goal) and route.is_direct(move.poses, @pose, goal)
+  }
+
+  // A repeated `dock` can't interrupt the passengers, or earn a second ready report.
+  claim if old @motion is :docked(berth) and command == :dock(berth.door.name) { fails }
+
   match command {
     :select(name, stop) => {
       outline = outlines.first_where(each => each.name == name) else fail Refusal.unknown_aircraft

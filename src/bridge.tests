@@ -180,6 +180,14 @@ test "pushed by hand as far as it will go, the bridge stops outside each clearan
   panic("the bridge could still go further")
 }
 
+test "a nudge through an engine is refused, though there's a way around it" {
+  // Nose on to the pivot, the aircraft leaves the tunnel clear at 40 degrees to either side.
+  var bridge = Bridge.new()
+  bridge.obey(:select("A320", Stop { x: 16_000, y: 0, skew: 0 }), [samples.outline("A320")])
+  for nudge in [Nudge.swing(40), :reach(14_000)] { bridge = bridge.carried_out(:nudge(nudge), []) }
+  expect bridge.obey(:nudge(:swing(-80)), []) fails :engine_clearance
+}
+
 test "a bridge that's exactly at the limit beside a wing tip can still park" {
   // At 30 degrees, the tunnel runs 8025 from the center line, and so 3025 from the tip.
   wing: fleet.Polygon = [(10_000, 0), (12_000, 5000), (14_000, 0)]

@@ -46,6 +46,14 @@ spec fn is_between(at: Pose, from: Pose, to: Pose) -> Bool {
     and min(from.reach, to.reach) <= at.reach <= max(from.reach, to.reach)
 }
 
+// No axis ever leaves the range between where it starts and its goal.
+pub spec fn is_direct(poses: [Pose], from: Pose, goal: Pose) -> Bool {
+  every i in 0..poses.size {
+    is_between(poses[i], from, goal)
+      and min(from.height, goal.height) <= poses[i].height <= max(from.height, goal.height)
+  }
+}
+
 // Each pose that the bridge would stand at on its way to the goal is clear.
 pub spec fn can_drive(aircraft: Aircraft?, from: Pose, goal: Pose) -> Bool {
   decreases remaining(from, goal)
@@ -87,6 +95,7 @@ pub proof fn heights_are_ignored(aircraft: Aircraft?, from: Pose, goal: Pose, le
 pub fn through(aircraft: Aircraft?, start: Pose, waypoints: [Pose]) -> List<Pose> fails Refusal {
   claim if succeeds { result.first() == start and is_safe(aircraft, result) }
   claim if succeeds { result.last() == (waypoints.last() else start) }
+  claim if succeeds and waypoints is [goal] { is_direct(result, start, goal) }
 
   // A route is refused exactly when something is in its way.
   claim succeeds == can_drive_through(aircraft, start, waypoints)
@@ -100,6 +109,7 @@ pub fn through(aircraft: Aircraft?, start: Pose, waypoints: [Pose]) -> List<Pose
     while at != waypoint {
       invariant can_drive(aircraft, at, waypoint) == can_drive(aircraft, from, waypoint)
       invariant poses.first() == start and poses.last() == at and is_safe(aircraft, poses)
+      invariant if waypoints is [goal] { is_direct(poses, start, goal) }
       decreases remaining(at, waypoint)
 
       at = next_pose(aircraft, at, waypoint)
