@@ -10,6 +10,22 @@
   waits for the slope. If it leaves first, that docking has none.
 - **Does ready wait for the aircraft's door?** No. It tells the crew that they may open it. A notice
   that needs both also gets `door open`.
+- **May the bridge dock once the aircraft's door is open?** The spec only forbids retracting, but
+  every move is refused. So if the door opens early, or just after `park`, the bridge stays where it
+  is, without following the sill, until the door is closed again. It could be let in, by extending only.
+- **Is one state enough for all of an aircraft's doors?** `door` names none, so if two are open, the
+  first `door closed` lets the bridge retract. Each could be reported by name.
+- **What if an aircraft really stops too close, or before the bridge has parked?** `select` is refused,
+  and the bridge goes on as at an empty gate. That includes a stop within its circle but behind the
+  pivot, where it can't swing. It could instead accept the aircraft, and refuse the moves that it blocks.
+- **Should a bridge that's already lined up go straight in?** A `dock` from 100 mm short of the door
+  first backs out of the slow zone, so it can take over a minute. Going straight in would take a
+  second, but any change of height would then be made beside the fuselage.
+- **Should the bridge make up for lost time?** Its clock stands still while the server is busy, as
+  with planning, which can take 0.2 s for the largest outline. Catching up would keep real time, but
+  the bridge would seem to jump, and could move on after a `stop` or a `door open` had been sent.
+- **How does a notice learn that the server has gone?** Only by its connection closing, since there's
+  no heartbeat. After a restart the bridge is parked even if the door was open, and numbers repeat.
 - **Who may command the bridge?** The spec names no accounts, so anyone who can connect may.
 - **The spec gives no figures.** The bridge's size, speeds, clearance and slope are typical ones.
 
@@ -38,7 +54,6 @@
   is refused, but a docked bridge still follows the sill. `stop` doesn't end that either.
 - A docking begins when a `dock` move reaches the door. An approach that's stopped isn't one, and nor
   is nudging the bridge up to a door. Any move from a door ends the docking.
-- A `dock` that begins near the fuselage first backs out of the slow zone, even if it's lined up.
 - `park` when parked, and a nudge of 0, are accepted and do nothing.
 - Events aren't replayed, so a watcher that reconnects goes by the status that `watch` gives it. One
   that falls over 10,000 events behind gets `error behind`, and is disconnected.

@@ -91,8 +91,8 @@ src/bridge.stet and src/reports.stet, and `stet prove --list-claims` lists them.
 - The bridge only ever stands at a pose that has passed the clearance check, which holds its measured
   distance from the fuselage and from each wing and engine to the limits. That check is made at run
   time, on every tick of a route, before the move starts.
-- The bridge never exceeds its speed, which is the slow one wherever it's measured to be within 2000
-  of the fuselage.
+- No tick moves the bridge further than its speed allows in a tenth of a second. That speed is the
+  slow one wherever it's measured to be within 2000 of the fuselage.
 
 **Doing as it's told**
 - `select` puts the named outline at the given stop, where it stays until it departs.
@@ -131,6 +131,7 @@ The proofs stop at these.
   bridge and face any way.
 - **Smaller things about a move:** that it goes as fast as it may, that the sill moves evenly with the
   load, which reason a refusal gives, and when the bridge is called `nudging`, `parking` or `stopped`.
+- **The clock:** that ticks come ten a second, and so the bridge's speed in real time.
 - **Everything on a connection:** the text of requests, replies and events, the events' order and
   their delivery to watchers, callers that act at once, and the limits on lines and on silence.
 - **Starting up:** the options and the fleet file.
