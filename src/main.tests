@@ -69,6 +69,18 @@ test "of callers that select an aircraft at once, just one succeeds" with scenar
   })
 }
 
+test "the bridge won't drive into an aircraft that stopped too close, or before it had parked"
+    with scenarios {
+  with_server(() => {
+    (reach, stop, reason) =
+      each((0, "10000 9000 0", "blocked"), (100, "15000 18000 0", "wing_clearance"))
+    order(["nudge reach {reach}"])
+    wait(1s)
+    _ = ask("a", "select A320 {stop}")
+    expect verdict("a", "nudge reach 30000") == "error {reason}"
+  })
+}
+
 test "a stop that's out of range or malformed is rejected" with scenarios {
   with_server(() => {
     for stop in ["200001 0 0", "0 -200001 0", "0 18000 180.01", "0 18000 0.001", "1.5 0 0", "0 0"] {
