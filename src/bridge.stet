@@ -207,6 +207,12 @@ pub fn Bridge.obey(edit self, command: Command, outlines: [Outline]) fails Refus
       and @load == 100
   }
 
+  // **No aircraft is ignored.** One that has arrived is there wherever the bridge is, so the
+  // clearance has to count it.
+  claim if command is :select(name, _) and outlines.any(each => each.name == name) {
+    @aircraft is not none
+  }
+
   claim if old @aircraft is none and command is not :select(_, _) { @aircraft is none }
   claim if succeeds and command is :depart { @aircraft is none }
 
