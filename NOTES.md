@@ -15,9 +15,6 @@
   is, without following the sill, until the door is closed again. It could be let in, by extending only.
 - **Is one state enough for all of an aircraft's doors?** `door` names none, so if two are open, the
   first `door closed` lets the bridge retract. Each could be reported by name.
-- **What if an aircraft really stops too close, or before the bridge has parked?** `select` is refused,
-  and the bridge goes on as at an empty gate. That includes a stop within its circle but behind the
-  pivot, where it can't swing. It could instead accept the aircraft, and refuse the moves that it blocks.
 - **Should a bridge that's already lined up go straight in?** A `dock` from 100 mm short of the door
   first backs out of the slow zone, so it can take over a minute. Going straight in would take a
   second, but any change of height would then be made beside the fuselage.
@@ -30,8 +27,9 @@
 - **The spec gives no figures.** The bridge's size, speeds, clearance and slope are typical ones.
 
 ## What must always hold
-1. The bridge never enters the clearance around a wing or an engine, and never hits the fuselage. A
-   move that would is refused before any of it is made.
+1. The bridge never moves into, or within, the clearance of an aircraft that it's been told is at the
+   gate, and never hits its fuselage. A move that would is refused before any of it is made. At a
+   blocked gate it doesn't move at all.
 2. The bridge never retracts, or swings away, while the aircraft's door is open.
 3. Each docking is reported ready once, as soon as it's safe to cross, and never again.
 4. Passengers are never told that they may cross unless the bridge is at the door, its floor is level
@@ -44,9 +42,10 @@
 
 ## Other rules
 - Nothing is saved. After a restart the bridge is parked, the gate is empty, and dockings count from 1.
-- An aircraft can be selected, or depart, only while the bridge is parked. It arrives full, with its
-  door closed. To correct its stop, have it depart and select it again.
-- A stop is refused if the retracted bridge couldn't swing a full circle. So it can always park.
+- An aircraft arrives full, with its doors closed. To correct its stop, have it depart and select it
+  again. A name that isn't in the fleet is refused, and the gate still counts as empty.
+- Room to swing means a full circle, so a stop within it blocks the gate even behind the pivot. At a
+  gate that isn't blocked, the way back to the parking place is always clear.
 - The clearance applies at every height, and a move is refused 25 mm short of it. A nudge may bring
   the bridge within 20 mm of the fuselage. A pose that's exactly on a limit is allowed.
 - There's one move at a time, and any caller may stop it. It goes on if its caller disconnects.
@@ -54,7 +53,7 @@
   is refused, but a docked bridge still follows the sill. `stop` doesn't end that either.
 - A docking begins when a `dock` move reaches the door. An approach that's stopped isn't one, and nor
   is nudging the bridge up to a door. Any move from a door ends the docking.
-- `park` when parked, and a nudge of 0, are accepted and do nothing.
+- `park` when parked, and a nudge of 0, do nothing. They're accepted whenever the bridge may move.
 - Events aren't replayed, so a watcher that reconnects goes by the status that `watch` gives it. One
   that falls over 10,000 events behind gets `error behind`, and is disconnected.
 - An unknown command, or a line over 256 bytes, ends the connection. So do 15 silent minutes, unless

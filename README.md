@@ -63,14 +63,19 @@ changed. A move is answered when it starts. src/refusal.stet lists why a command
 | `fleet` | Lists the aircraft and their doors |
 | `status` | Gives the bridge's state as `name=value` fields. `cross=yes` means that passengers may cross |
 | `watch` | Gives the status, and from then on sends every event to this connection |
-| `select AIRCRAFT X Y SKEW` | An aircraft has stopped with its nose at X, Y, and its tail turned by SKEW |
+| `select AIRCRAFT X Y SKEW` | An aircraft has stopped with its nose at X, Y, and its tail turned by SKEW. This ends any move |
 | `dock DOOR` | Drives to a door, and then follows its sill |
 | `nudge swing\|reach\|height AMOUNT` | Moves one axis by that much, which may be negative |
 | `park` | Drives back to the parking place |
 | `stop` | Ends the current move |
 | `door open\|closed` | Says what the aircraft's door has done |
 | `load PERCENT` | Says how full the cabin is, which moves the sill |
-| `depart` | The aircraft has left |
+| `depart` | The aircraft has left. Its doors must be closed, and the bridge parked or the gate blocked |
+
+**A blocked gate.** An empty gate accepts any aircraft in the fleet, wherever the bridge is. If its
+stop leaves the retracted bridge no room to swing, or the bridge stands closer to it than a move may
+go, the reply is `ok blocked`. Until it departs, `status` has `blocked=yes`, and every `dock`, `nudge`
+and `park` gets `error blocked`, ahead of any other reason.
 
 | Event | |
 |-|-|
@@ -80,6 +85,7 @@ changed. A move is answered when it starts. src/refusal.stet lists why a command
 | `approaching`, `nudging`, `parking` | A move has begun |
 | `slowing` | The bridge has come near the fuselage |
 | `docked`, `stopped`, `parked` | The move has ended |
+| `blocked` | The aircraft has blocked the gate. It's the last event of that `select`, and `selected` is the first |
 | `selected`, `departed`, `door open`, `door closed` | A caller has said so |
 
 ## What's proved
@@ -88,9 +94,11 @@ src/bridge.stet and src/reports.stet, and `stet prove --list-claims` lists them.
 
 **Keeping safe**
 - While the aircraft's door is open, the bridge doesn't retract, extend, swing or undock.
-- The bridge only ever stands at a pose that has passed the clearance check, which holds its measured
-  distance from the fuselage and from each wing and engine to the limits. That check is made at run
-  time, on every tick of a route, before the move starts.
+- The bridge only ever moves to or from a pose that has passed the clearance check, which holds its
+  measured distance from the fuselage and from each wing and engine to the limits. That check is made
+  at run time: when an aircraft arrives, and on every tick of a route, before the move starts.
+- The gate is blocked exactly when the bridge's pose fails that check, or the stop is measured to leave
+  no room to swing. The bridge then doesn't move at all, and each move is refused as `blocked`.
 - No tick moves the bridge further than its speed allows in a tenth of a second. That speed is the
   slow one wherever it's measured to be within 2000 of the fuselage.
 
@@ -98,17 +106,18 @@ src/bridge.stet and src/reports.stet, and `stet prove --list-claims` lists them.
 - `select` puts the named outline at the given stop, where it stays until it departs.
 - A docking is at the berth that's worked out for the named door of that aircraft, and goes by that
   door's sill. A docked bridge closes on the sill at full lifting speed until it's level.
-- Every tick takes a move one step further, until it ends or there's a `stop` or a `door open`. Either
-  of those stops it at once, and a stopped or parked bridge stays still.
+- Every tick takes a move one step further, until it ends or there's a `stop`, a `door open` or a
+  `select`. Each of those stops it at once, and a stopped or parked bridge stays still.
 - If no other command comes meanwhile, an accepted `dock` ends docked and safe to cross, a `park` ends
   parked, and a `nudge` ends with its one axis moved by just that amount.
 - A `nudge` never overshoots or moves another axis on its way, so it can't go around anything.
 - A `dock` is refused if the bridge is already docked at that door.
-- With the door closed and no move under way, a move within the bridge's travel is accepted if its
-  way passes the clearance check. For `dock` and `park`, it's enough that retracting fully, swinging
+- With no door open, no block and no move under way, a move within the bridge's travel is accepted if
+  its way passes the clearance check. For `dock` and `park`, it's enough that retracting fully, swinging
   and extending would. A `dock` also needs an acceptable slope, and a door that it isn't docked at.
-- `stop` is always accepted, and `door` and `load` are whenever there's an aircraft. A parked bridge
-  accepts `depart` with the door closed, and at an empty gate a `select` that's measured to leave room.
+- `stop` is always accepted, and `door` and `load` are whenever there's an aircraft. An empty gate
+  accepts a `select` of any aircraft in the fleet. An aircraft may `depart` exactly when no door is
+  open, and the bridge is parked or the gate is blocked.
 - A refused command changes nothing.
 
 **Reporting**

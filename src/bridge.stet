@@ -51,6 +51,8 @@ pub type Bridge {
   pub readonly pose: Pose = pose.parked,
   pub readonly motion: Motion = :resting,
   pub readonly aircraft: Aircraft? = none,
+  // The aircraft stopped too close, so the bridge can't move until it has departed.
+  pub readonly is_blocked: Bool = false,
   pub readonly is_door_open: Bool = false,
   pub readonly load: Load = 100,
   // How many times the bridge has reached a door, which is the latest docking's number.
@@ -58,10 +60,25 @@ pub type Bridge {
   // The latest docking at which crossing has been safe, or 0.
   pub readonly last_ready: Int = 0,
 }
-  // **Clearance.** The bridge is never too close to a wing, an engine or the fuselage.
-  claim is_clear(@aircraft, @pose)
+  // **Clearance.** The bridge never moves to or from a pose that's too close to a wing, an engine
+  // or the fuselage.
+  claim every method {
+    if @pose != old @pose {
+      is_clear(@aircraft, old @pose) and is_clear(@aircraft, @pose)
+    }
+  }
+
   claim if @motion is :moving(move) {
     move.poses.get(move.at) == @pose and route.is_safe(@aircraft, move.poses)
+  }
+
+  // **Blocked gate.** It's blocked exactly when its aircraft is too close, and then nothing moves.
+  claim @is_blocked
+    == (@aircraft is some(present)
+      and not (clearance.leaves_room_to_swing(present) and is_clear(present, @pose)))
+  claim if @is_blocked { @motion is :resting }
+  claim every method {
+    if old @is_blocked or @is_blocked { @pose == old @pose }
   }
 
   // **Docking.** A docked bridge stands at the berth for a door of the aircraft at the gate.
@@ -182,11 +199,14 @@ pub fn Bridge.obey(edit self, command: Command, outlines: [Outline]) fails Refus
   // **Acceptance.** A command isn't refused without a reason.
   claim if (old self).must_accept(command, outlines) { succeeds }
 
-  // There's one move at a time, and an aircraft comes or goes only while the bridge is parked.
+  // There's one move at a time, and an aircraft goes only while the bridge is parked or blocked.
   claim if succeeds and command is :dock(_) | :park | :nudge(_) { (old self).is_free_to_move() }
   claim if succeeds and command is :select(_, _) | :depart {
     (old self).must_accept(command, outlines)
   }
+
+  // At a blocked gate, that's the reason that every move is given.
+  claim if old @is_blocked and command is :dock(_) | :park | :nudge(_) { fails :blocked }
 
   // Only time moves the bridge.
   claim @pose == old @pose
@@ -234,9 +254,9 @@ pub fn Bridge.obey(edit self, command: Command, outlines: [Outline]) fails Refus
       :park => if (old self).is_parked() { @is_parked() } else { @is_heading(:park, pose.parked) }
       :nudge(nudge) => @pose.nudged(nudge) is some(goal)
         and if goal == @pose { @motion == old @motion } else { @is_heading(:nudge, goal) }
-      :stop | :open_door => @motion
+      :select(_, _) | :stop | :open_door => @motion
         == if old @motion is :moving(_) { :resting } else { old @motion }
-      :select(_, _) | :depart | :close_door | :set_load(_) => @motion == old @motion
+      :depart | :close_door | :set_load(_) => @motion == old @motion
     }
   }
 
@@ -278,22 +298,14 @@ pub fn Bridge.obey(edit self, command: Command, outlines: [Outline]) fails Refus
 
 spec fn Bridge.must_accept(self, command: Command, outlines: [Outline]) -> Bool {
   match command {
-    :select(name, stop) => outlines.first_where(each => each.name == name) is some(outline)
-      and @can_select(Aircraft(outline, stop))
-    :depart => @aircraft is not none and @is_parked() and not @is_door_open
+    :select(name, _) => @aircraft is none and outlines.any(each => each.name == name)
+    :depart => @aircraft is not none and (@is_parked() or @is_blocked) and not @is_door_open
     :dock(name) => @can_dock(name)
     :park => @can_park()
     :nudge(nudge) => @can_nudge(nudge)
     :stop => true
     :open_door | :close_door | :set_load(_) => @aircraft is not none
   }
-}
-
-spec fn Bridge.can_select(self, arrival: Aircraft) -> Bool {
-  @aircraft is none
-    and @is_parked()
-    and clearance.leaves_room_to_swing(arrival)
-    and is_clear(arrival, @pose)
 }
 
 spec fn Bridge.can_dock(self, name: Name) -> Bool {
@@ -314,21 +326,19 @@ spec fn Bridge.can_nudge(self, nudge: Nudge) -> Bool {
   @is_free_to_move() and @pose.nudged(nudge) is some(goal) and route.is_open(@aircraft, @pose, goal)
 }
 
-spec fn Bridge.is_free_to_move(self) -> Bool { not @is_door_open and @motion is not :moving(_) }
+spec fn Bridge.is_free_to_move(self) -> Bool {
+  not @is_blocked and not @is_door_open and @motion is not :moving(_)
+}
 
 spec fn Bridge.is_heading(self, purpose: Purpose, goal: Pose) -> Bool {
   @motion is :moving(move) and move.purpose == purpose and move.goal() == goal
 }
 
+// The aircraft is there whatever we answer, so it's never refused for where it or the bridge is.
 fn Bridge.select(edit self, take arrival: Aircraft) {
-  claim succeeds == (old self).can_select(old arrival)
-
   if @aircraft is not none { fail Refusal.occupied }
-  if not @is_parked() { fail Refusal.not_parked }
-  if not clearance.leaves_room_to_swing(arrival) or not is_clear(arrival, @pose) {
-    fail Refusal.too_close
-  }
-
+  @stop()  // Any route was checked against an empty gate.
+  @is_blocked = not clearance.leaves_room_to_swing(arrival) or not is_clear(arrival, @pose)
   @aircraft = arrival
   @load = 100
 }
@@ -336,13 +346,15 @@ fn Bridge.select(edit self, take arrival: Aircraft) {
 fn Bridge.depart(edit self) {
   @check_has_aircraft()
   if @is_door_open { fail Refusal.door_open }
-  if not @is_parked() { fail Refusal.not_parked }
+  if not @is_parked() and not @is_blocked { fail Refusal.not_parked }
   @aircraft = none
+  @is_blocked = false
 }
 
 fn Bridge.dock(edit self, name: Name) {
   claim if (old self).can_dock(name) { succeeds }
 
+  @check_not_blocked()  // This comes even before an unknown door.
   aircraft = @aircraft else fail Refusal.no_aircraft
   door =
     aircraft.outline.doors.first_where(each => each.name == name) else fail Refusal.unknown_door
@@ -388,7 +400,12 @@ fn Bridge.check_has_aircraft(self) {
   if @aircraft is none { fail Refusal.no_aircraft }
 }
 
+fn Bridge.check_not_blocked(self) {
+  if @is_blocked { fail Refusal.blocked }
+}
+
 fn Bridge.check_may_move(self) {
+  @check_not_blocked()
   if @is_door_open { fail Refusal.door_open }
   if @motion is :moving(_) { fail Refusal.busy }
 }

@@ -84,11 +84,9 @@ fn Bridge.play_shift(edit self, outline: Outline, actions: [(Action, u8)]) {
 fn Bridge.select_any(edit self, edit rng: random.Rng) -> Aircraft {
   loop {
     aircraft = samples.random_aircraft(edit rng, most_corners: 6)
-    @obey(:select(aircraft.outline.name, aircraft.stop), [aircraft.outline]) catch :too_close {
-      continue
-    }
-
-    return aircraft
+    @obey(:select(aircraft.outline.name, aircraft.stop), [aircraft.outline])
+    if not @is_blocked { return aircraft }
+    @obey(:depart, [])
   }
 }
 
@@ -102,7 +100,8 @@ test "the bridge keeps its distance through any shift, and can always park" (
   set_time_limit(120s)
   outline = samples.outline(model.name.upper_ascii())
   var bridge = Bridge.new()
-  bridge.obey(:select(outline.name, Stop { x, y, skew }), [outline]) catch :too_close { return }
+  bridge.obey(:select(outline.name, Stop { x, y, skew }), [outline])
+  if bridge.is_blocked { return }
   bridge.play_shift(outline, actions)
 }
 

@@ -42,10 +42,12 @@ pub fn State.reports_after(self, count: Int) -> List<Report>? {
   reports
 }
 
-pub fn obey(command: Command, outlines: [Outline]) {
+// Returns what the watchers are told of this command.
+pub fn obey(command: Command, outlines: [Outline]) -> List<Report> {
   shared_state.change(Gate, (state, tx) => {
     reports = state.reporter.obey(command, outlines)
     state.publish(edit tx, reports)
+    reports
   })
 }
 

@@ -30,6 +30,7 @@ fn status(field: Str) -> Text {
 }
 
 const select_a320 = "select A320 15000 18000 0"
+const at_a320_door = "swing=35.90 reach=24689 height=3380 slope=-2.51"
 
 // Sends commands that should all be accepted.
 fn order(lines: [Str]) {
@@ -53,7 +54,7 @@ test "one aircraft is at the gate at a time, and every caller sees it" with scen
   with_server(() => {
     expect ask("a", "depart") == "error no_aircraft: no aircraft is at the gate"
     expect verdict("a", "select A380 15000 18000 0") == "error unknown_aircraft"
-    expect verdict("a", "select A320 5000 8000 0") == "error too_close"
+    expect ask("a", "select A320 5000 8000 0\ndepart") == "ok blocked\nok"
     expect ask("a", select_a320) == "ok"
     expect ask("b", "status").contains("aircraft=A320 gap=15200")
     expect verdict("b", "select E175 15000 18000 -1.5") == "error occupied"
@@ -81,6 +82,102 @@ test "the bridge won't drive into an aircraft that stopped too close, or before 
   })
 }
 
+test "an aircraft that leaves no room to swing blocks the gate until it departs" with scenarios {
+  with_server(() => {
+    _ = ask("board", "watch")
+    expect ask("a", "select A320 10000 9000 0") == "ok blocked"
+    expect heard("board") == ["event selected aircraft=A320", "event blocked"]
+    expect ["bridge", "cross", "aircraft", "blocked"].map(field => status(field))
+      == ["parked", "no", "A320", "yes"]
+    for line in ["nudge reach 20000", "nudge height 10", "dock L1", "park"] {
+      expect verdict("a", line) == "error blocked"
+    }
+
+    // At any other gate, these would do nothing or have reasons of their own.
+    for line in ["nudge reach 0", "nudge reach -1", "dock R9"] {
+      expect verdict("a", line) == "error blocked"
+    }
+
+    expect verdict("a", select_a320) == "error occupied"
+    order(["load 50", "stop", "depart", select_a320])
+    expect not ask("a", "status").contains("blocked")
+    expect heard("board") == ["event departed", "event selected aircraft=A320"]
+  })
+}
+
+test "an aircraft that's clear of a bridge that isn't parked is served as usual" with scenarios {
+  with_server(() => {
+    _ = ask("board", "watch")
+    order(["nudge reach 100"])
+    wait(1s)
+    order([select_a320])
+    expect verdict("a", "nudge reach 30000") == "error wing_clearance"
+    expect verdict("a", "depart") == "error not_parked"
+    order(["dock L1"])
+    wait(80s)
+    expect heard("board").last() == "event ready docking=1 {at_a320_door}"
+  })
+}
+
+test "an aircraft's arrival stops a move" with scenarios {
+  with_server(() => {
+    order(["nudge swing -90"])
+    wait(10s)
+    _ = ask("board", "watch")
+    order([select_a320])
+    swing = status("swing")
+    wait(60s)
+    expect heard("board") == ["event selected aircraft=A320", "event stopped"]
+    expect status("swing") == swing
+    order(["dock L1"])
+    wait(100s)
+    expect heard("board").last() == "event ready docking=1 {at_a320_door}"
+  })
+}
+
+test "an arrival that stops a move and blocks the gate reports the block last" with scenarios {
+  with_server(() => {
+    order(["nudge reach 20000"])
+    wait(1s)
+    _ = ask("board", "watch")
+    expect ask("a", "select A320 10000 9000 0") == "ok blocked"
+    expect heard("board") == ["event selected aircraft=A320", "event stopped", "event blocked"]
+  })
+}
+
+test "an aircraft that stops against the extended bridge may depart once its doors are closed"
+    with scenarios {
+  with_server(() => {
+    order(["nudge reach 30000"])
+    wait(61s)
+    expect ask("a", select_a320) == "ok blocked"
+    order(["door open"])
+    expect verdict("a", "park") == "error blocked"
+    expect verdict("a", "depart") == "error door_open"
+    order(["door closed", "depart"])
+    expect status("reach") == "42000"
+    order(["park"])
+    wait(61s)
+    expect status("bridge") == "parked"
+  })
+}
+
+test "when one caller extends as another blocks the gate, the bridge stays put" with scenarios {
+  with_server(() => {
+    (nudging, selecting) = simulate(
+      only: [],
+      () => tasks.all(
+        () => verdict("a", "nudge reach 20000"),
+        () => ask("b", "select A320 10000 9000 0"),
+      ),
+    )
+    expect selecting == "ok blocked" and nudging is "ok" | "error blocked"
+    reach = status("reach")
+    wait(10s)
+    expect status("reach") == reach
+  })
+}
+
 test "a stop that's out of range or malformed is rejected" with scenarios {
   with_server(() => {
     for stop in ["200001 0 0", "0 -200001 0", "0 18000 180.01", "0 18000 0.001", "1.5 0 0", "0 0"] {
@@ -105,7 +202,7 @@ test "a nudge takes time, and nothing else moves the bridge meanwhile" with scen
   })
 }
 
-test "any caller can stop the bridge, and no aircraft comes until it's parked" with scenarios {
+test "any caller can stop the bridge, and no aircraft leaves until it's parked" with scenarios {
   with_server(() => {
     expect ask("a", "nudge reach 5000") == "ok"
     wait(2s)
@@ -113,7 +210,8 @@ test "any caller can stop the bridge, and no aircraft comes until it's parked" w
     reach = status("reach")
     wait(10s)
     expect status("reach") == reach and reach != "12000" and reach != "17000"
-    expect verdict("a", select_a320) == "error not_parked"
+    order([select_a320])
+    expect verdict("a", "depart") == "error not_parked"
   })
 }
 

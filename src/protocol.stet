@@ -84,12 +84,14 @@ pub fn describe_status(bridge: Bridge) -> Text {
   }
 
   if bridge.motion is :docked(berth) { fields.push("sill={berth.door.sill(bridge.load)}") }
+  if bridge.is_blocked { fields.push("blocked=yes") }
   fields.join(" ")
 }
 
 pub fn describe_report(report: Report) -> Text {
   match report {
     :selected(aircraft) => "selected aircraft={aircraft}"
+    :blocked => "blocked"
     :departed => "departed"
     :door(is_open) => "door {describe_door(is_open)}"
     :activity(activity) => describe_activity(activity)

@@ -6,7 +6,7 @@ pub table Refusal  | message: Str {
   unknown_door     | "the aircraft has no such door"
   no_aircraft      | "no aircraft is at the gate"
   occupied         | "an aircraft is already at the gate"
-  too_close        | "the retracted bridge would have no room to swing"
+  blocked          | "the aircraft stopped too close for the bridge to move"
   not_parked       | "the bridge isn't parked"
   busy             | "the bridge is moving"
   door_open        | "the aircraft's door is open"

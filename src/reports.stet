@@ -8,6 +8,7 @@ import ./refusal { Refusal }
 
 pub type Report =
   | selected(Name)
+  | blocked
   | departed
   | door(is_open: Bool)
   | activity(Activity)
@@ -60,6 +61,7 @@ spec fn is_due(report: Report, before: Bridge, after: Bridge) -> Bool {
   match report {
     :selected(name) =>
       before.aircraft is none and after.aircraft is some(arrival) and arrival.outline.name == name
+    :blocked => not before.is_blocked and after.is_blocked
     :departed => before.aircraft is not none and after.aircraft is none
     :door(is_open) => before.is_door_open != is_open and after.is_door_open == is_open
     :activity(activity) => before.activity() != activity and after.activity() == activity
@@ -162,5 +164,6 @@ fn general_news(before: Bridge, after: Bridge) -> List<Report> {
   }
 
   if after.activity() != before.activity() { news.push(:activity(after.activity())) }
+  if after.is_blocked and not before.is_blocked { news.push(:blocked) }
   news
 }

@@ -66,11 +66,11 @@ fn Caller.reply(edit self, line: Str, outlines: [Outline]) -> Text? {
       reply
     }
     :command(command) => {
-      gate.obey(command, outlines) catch refusal {
+      reports = gate.obey(command, outlines) catch refusal {
         return "error {refusal.name}: {refusal.message}\n"
       }
 
-      "ok\n"
+      if reports.has(:blocked) { "ok blocked\n" } else { "ok\n" }
     }
   }
 }
