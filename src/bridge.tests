@@ -115,6 +115,48 @@ test "the same holds beside an aircraft of any shape, facing any way" (
   bridge.play_shift(aircraft.outline, actions)
 }
 
+// How much nearer the aircraft could be before the bridge was on one of its limits.
+fn room_left(plan: Plan) -> F64 {
+  gaps = plan.gaps()
+  min(min(gaps.engine, gaps.wing) - 1525.0, gaps.fuselage - 20.0)
+}
+
+// A bridge that's at any pose, and is on its way back to its parking place.
+fn parking_from_anywhere(edit rng: random.Rng) -> Bridge {
+  at = samples.random_pose(edit rng)
+  var bridge = Bridge.new()
+  for nudge in [Nudge.swing(at.swing), :reach(at.reach - 12_000), :height(at.height - 4000)] {
+    bridge = bridge.carried_out(:nudge(nudge), [])
+  }
+
+  bridge.obey(:park, [])
+  bridge
+}
+
+test "an arrival blocks the gate when the model says, and otherwise the bridge keeps its distance" (
+  seed: u32,
+  actions: [(Action, u8); 2],
+) {
+  set_time_limit(120s)
+  var rng = random.new(seed), has_been_blocked = false
+  loop {
+    var bridge = parking_from_anywhere(edit rng)
+    aircraft = samples.random_aircraft(edit rng, most_corners: 6)
+    bridge.obey(:select(aircraft.outline.name, aircraft.stop), [aircraft.outline])
+
+    plan = aircraft.plan(bridge.pose)
+    room = min(room_left(plan), room_left(Plan { ..plan, reach: 0.0 }) - 12_000.0)
+    if room.abs() > precision { expect bridge.is_blocked == (room < 0.0) }
+
+    // Each run sees both outcomes.
+    if bridge.is_blocked {
+      has_been_blocked = true
+    } else if has_been_blocked {
+      return bridge.play_shift(aircraft.outline, actions)
+    }
+  }
+}
+
 test "any aircraft's door is served, unless the model finds the reason that it's refused" (
   seed: u32,
 ) {
