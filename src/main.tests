@@ -301,6 +301,27 @@ test "with the door open, the bridge follows the sill and does nothing else" wit
   })
 }
 
+test "with two doors open, the bridge waits for both to close" with scenarios {
+  with_server(() => {
+    order(["select B789 15000 18000 0", "dock L2"])
+    wait(120s)
+    _ = ask("board", "watch")
+    order(["door open L2", "door open L1"])
+    expect heard("board") == ["event door open at=L2", "event door open at=L1"]
+    expect [status("door"), status("open")] == ["open", "L1,L2"]
+
+    order(["door closed L1", "door closed"])
+    expect heard("board") == ["event door closed at=L1"]
+    expect verdict("a", "park") == "error door_open"
+    expect verdict("a", "door closed L4") == "error unknown_door"
+    expect verdict("a", "door open L4") == "error unknown_door"
+
+    order(["door closed L2"])
+    expect status("door") == "closed" and not ask("a", "status").contains("open")
+    order(["park"])
+  })
+}
+
 test "a door that opens while the bridge is retracting stops it" with scenarios {
   with_server(() => {
     order([select_a320, "dock L1"])
