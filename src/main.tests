@@ -322,6 +322,39 @@ test "with two doors open, the bridge waits for both to close" with scenarios {
   })
 }
 
+table AnyDoor | in_request: Str | in_event: Str {
+  unnamed     | ""              | ""
+  first       | " L1"           | " at=L1"
+  second      | " L2"           | " at=L2"
+}
+
+test "the bridge is free exactly when every door's own latest report is that it's closed" (
+  reports: [(AnyDoor, Bool); 8],
+) with scenarios {
+  with_server(() => {
+    order(["select B789 15000 18000 0"])
+    _ = ask("board", "watch")
+    var open = Set<AnyDoor>()
+    for (door, is_open) in reports {
+      words = if is_open { "door open" } else { "door closed" }
+      has_changed = if is_open { open.add(door) } else { open.swap_remove(door) }
+      order([words + door.in_request])
+      expect heard("board").join("\n")
+        == if has_changed { "event {words}{door.in_event}" } else { "" }
+
+      fields = match (open.has(:first), open.has(:second)) {
+        (true, true) => "door=open open=L1,L2"
+        (true, false) => "door=open open=L1"
+        (false, true) => "door=open open=L2"
+        (false, false) => if open.is_empty() { "door=closed" } else { "door=open" }
+      }
+
+      expect ask("a", "status").ends_with(" {fields} load=100")
+      expect verdict("a", "park") == if open.is_empty() { "ok" } else { "error door_open" }
+    }
+  })
+}
+
 test "a door that opens while the bridge is retracting stops it" with scenarios {
   with_server(() => {
     order([select_a320, "dock L1"])
