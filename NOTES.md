@@ -13,8 +13,6 @@
 - **May the bridge dock once the aircraft's door is open?** The spec only forbids retracting, but
   every move is refused. So if the door opens early, or just after `park`, the bridge stays where it
   is, without following the sill, until the door is closed again. It could be let in, by extending only.
-- **Is one state enough for all of an aircraft's doors?** `door` names none, so if two are open, the
-  first `door closed` lets the bridge retract. Each could be reported by name.
 - **Should a bridge that's already lined up go straight in?** A `dock` from 100 mm short of the door
   first backs out of the slow zone, so it can take over a minute. Going straight in would take a
   second, but any change of height would then be made beside the fuselage.
@@ -30,7 +28,8 @@
 1. The bridge never moves into, or within, the clearance of an aircraft that it's been told is at the
    gate, and never hits its fuselage. A move that would is refused before any of it is made. At a
    blocked gate it doesn't move at all.
-2. The bridge never retracts, or swings away, while the aircraft's door is open.
+2. The bridge never retracts, extends or swings while any door that was reported open hasn't itself
+   been reported closed.
 3. Each docking is reported ready once, as soon as it's safe to cross, and never again.
 4. Passengers are never told that they may cross unless the bridge is at the door, its floor is level
    with the sill, and its slope is acceptable and will stay so until a caller changes something.
@@ -49,7 +48,7 @@
 - The clearance applies at every height, and a move is refused 25 mm short of it. A nudge may bring
   the bridge within 20 mm of the fuselage. A pose that's exactly on a limit is allowed.
 - There's one move at a time, and any caller may stop it. It goes on if its caller disconnects.
-- `door open` is accepted wherever the bridge is, and stops any move. Until `door closed`, every move
+- `door open` is accepted wherever the bridge is, and stops any move. While any door is open, every move
   is refused, but a docked bridge still follows the sill. `stop` doesn't end that either.
 - A docking begins when a `dock` move reaches the door. An approach that's stopped isn't one, and nor
   is nudging the bridge up to a door. Any move from a door ends the docking.
@@ -58,6 +57,7 @@
   that falls over 10,000 events behind gets `error behind`, and is disconnected.
 - An unknown command, or a line over 256 bytes, ends the connection. So do 15 silent minutes, unless
   it's watching. Bad arguments get `error usage`, and a blank line gets nothing.
+- A name is 1 to 32 letters, digits or dashes. Anything else in a name's place is a bad argument.
 - A line that isn't finished is never obeyed, and a silent minute partway through one ends any
   connection.
 - The server won't start if the fleet file has a mistake, such as a sill that the bridge can't reach.

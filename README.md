@@ -68,9 +68,13 @@ changed. A move is answered when it starts. src/refusal.stet lists why a command
 | `nudge swing\|reach\|height AMOUNT` | Moves one axis by that much, which may be negative |
 | `park` | Drives back to the parking place |
 | `stop` | Ends the current move |
-| `door open\|closed` | Says what the aircraft's door has done |
+| `door open\|closed [DOOR]` | Says what one of the aircraft's doors has done |
 | `load PERCENT` | Says how full the cabin is, which moves the sill |
 | `depart` | The aircraft has left. Its doors must be closed, and the bridge parked or the gate blocked |
+
+**Doors.** Each stays open until it's itself reported closed, and the reports that name none count as
+one more door. While any is open, every move is refused and `status` has `door=open`. It also lists
+the named ones in the fleet file's order, as `open=L1,L2`. Saying what's already so gives no event.
 
 **A blocked gate.** An empty gate accepts any aircraft in the fleet, wherever the bridge is. If its
 stop leaves the retracted bridge no room to swing, or the bridge stands closer to it than a move may
@@ -86,14 +90,15 @@ and `park` gets `error blocked`, ahead of any other reason.
 | `slowing` | The bridge has come near the fuselage |
 | `docked`, `stopped`, `parked` | The move has ended |
 | `blocked` | The aircraft has blocked the gate. It's the last event of that `select`, and `selected` is the first |
-| `selected`, `departed`, `door open`, `door closed` | A caller has said so |
+| `selected`, `departed`, `door open`, `door closed` | A caller has said so. A named door is given as `at=L2` |
 
 ## What's proved
 These hold for any outlines, and any sequence of commands and ticks. Most of the claims are in
 src/bridge.stet and src/reports.stet, and `stet prove --list-claims` lists them.
 
 **Keeping safe**
-- While the aircraft's door is open, the bridge doesn't retract, extend, swing or undock.
+- From when any door is reported open until that same door is reported closed, the bridge doesn't
+  retract, extend, swing or undock.
 - The bridge only ever moves to or from a pose that has passed the clearance check, which holds its
   measured distance from the fuselage and from each wing and engine to the limits. That check is made
   at run time: when an aircraft arrives, and on every tick of a route, before the move starts.
@@ -115,9 +120,9 @@ src/bridge.stet and src/reports.stet, and `stet prove --list-claims` lists them.
 - With no door open, no block and no move under way, a move within the bridge's travel is accepted if
   its way passes the clearance check. For `dock` and `park`, it's enough that retracting fully, swinging
   and extending would. A `dock` also needs an acceptable slope, and a door that it isn't docked at.
-- `stop` is always accepted, and `door` and `load` are whenever there's an aircraft. An empty gate
-  accepts a `select` of any aircraft in the fleet. An aircraft may `depart` exactly when no door is
-  open, and the bridge is parked or the gate is blocked.
+- `stop` is always accepted. Whenever there's an aircraft, so are `load` and a `door` that names one of
+  its doors, or none. An empty gate accepts a `select` of any aircraft in the fleet. An aircraft may
+  `depart` exactly when no door is open, and the bridge is parked or the gate is blocked.
 - A refused command changes nothing.
 
 **Reporting**

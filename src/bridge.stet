@@ -10,6 +10,9 @@ import ./route
 // How far the floor may be above or below the sill while people cross.
 const max_step_to_sill = 25
 
+// A report that names no door counts as one more, apart from all of the named ones.
+pub type DoorId = unnamed | named(Name)
+
 pub type Command =
   | select(Name, Stop)
   | depart
@@ -17,8 +20,8 @@ pub type Command =
   | park
   | nudge(Nudge)
   | stop
-  | open_door
-  | close_door
+  | open_door(DoorId)
+  | close_door(DoorId)
   | set_load(Load)
 
 pub type Purpose = nudge | park | dock(Berth)
@@ -53,7 +56,7 @@ pub type Bridge {
   pub readonly aircraft: Aircraft? = none,
   // The aircraft stopped too close, so the bridge can't move until it has departed.
   pub readonly is_blocked: Bool = false,
-  pub readonly is_door_open: Bool = false,
+  pub readonly open_doors: Set<DoorId> = Set(),
   pub readonly load: Load = 100,
   // How many times the bridge has reached a door, which is the latest docking's number.
   pub readonly dockings: Int = 0,
@@ -101,10 +104,11 @@ pub type Bridge {
       == old @dockings + if @motion is :docked(_) and old @motion is not :docked(_) { 1 } else { 0 }
   }
 
-  // **Open door.** While the aircraft's door is open, the bridge can't retract, swing or undock.
-  claim if @is_door_open { @aircraft is not none and @motion is not :moving(_) }
+  // **Open door.** While any door is open, the bridge can't retract, swing or undock.
+  claim every door in @open_doors { has_door(@aircraft, door) }
+  claim if not @open_doors.is_empty() { @aircraft is not none and @motion is not :moving(_) }
   claim every method {
-    if old @is_door_open or @is_door_open {
+    if not (old @open_doors).is_empty() or not @open_doors.is_empty() {
       @pose.reach == old @pose.reach
         and @pose.swing == old @pose.swing
         and (@motion is :docked(_)) == (old @motion is :docked(_))
@@ -113,6 +117,11 @@ pub type Bridge {
 
   // **Speed.** The bridge never jumps, and it creeps near the fuselage.
   claim every method { route.is_paced(@aircraft, old @pose, @pose) }
+
+spec fn has_door(aircraft: Aircraft?, door: DoorId) -> Bool {
+  aircraft is some(present)
+    and if door is :named(name) { present.outline.doors.any(each => each.name == name) }
+}
 
 spec fn is_at(at: Pose, berth: Berth) -> Bool {
   at.swing == berth.swing and at.reach == berth.reach
@@ -211,11 +220,18 @@ pub fn Bridge.obey(edit self, command: Command, outlines: [Outline]) fails Refus
   // Only time moves the bridge.
   claim @pose == old @pose
 
-  // The door counts as open from when it's reported open until it's reported closed.
-  claim @is_door_open == match command {
-    :open_door => @aircraft is not none
-    :close_door => false
-    else => old @is_door_open
+  // A report on a door that the aircraft doesn't have is refused, and not silently dropped.
+  claim if succeeds and command is :open_door(door) | :close_door(door) {
+    has_door(@aircraft, door)
+  }
+
+  // Each door counts as open from when it's reported open until it's itself reported closed.
+  claim every door: DoorId {
+    @open_doors.has(door) == match command {
+      :open_door(reported) if reported == door => has_door(@aircraft, door)
+      :close_door(reported) if reported == door => false
+      else => (old @open_doors).has(door)
+    }
   }
 
   // **Selecting.** The outline that the caller named is placed at the stop that they gave.
@@ -254,9 +270,9 @@ pub fn Bridge.obey(edit self, command: Command, outlines: [Outline]) fails Refus
       :park => if (old self).is_parked() { @is_parked() } else { @is_heading(:park, pose.parked) }
       :nudge(nudge) => @pose.nudged(nudge) is some(goal)
         and if goal == @pose { @motion == old @motion } else { @is_heading(:nudge, goal) }
-      :select(_, _) | :stop | :open_door => @motion
+      :select(_, _) | :stop | :open_door(_) => @motion
         == if old @motion is :moving(_) { :resting } else { old @motion }
-      :depart | :close_door | :set_load(_) => @motion == old @motion
+      :depart | :close_door(_) | :set_load(_) => @motion == old @motion
     }
   }
 
@@ -278,15 +294,15 @@ pub fn Bridge.obey(edit self, command: Command, outlines: [Outline]) fails Refus
     :park => @park()
     :nudge(nudge) => @nudge(nudge)
     :stop => @stop()
-    :open_door => {
+    :open_door(door) => {
       // The door is the crew's to open, so this is never refused for where the bridge is.
-      @check_has_aircraft()
+      @check_has_door(door)
       @stop()
-      @is_door_open = true
+      @open_doors.add(door)
     }
-    :close_door => {
-      @check_has_aircraft()
-      @is_door_open = false
+    :close_door(door) => {
+      @check_has_door(door)
+      @open_doors.swap_remove(door)
     }
     :set_load(load) => {
       @check_has_aircraft()
@@ -299,12 +315,13 @@ pub fn Bridge.obey(edit self, command: Command, outlines: [Outline]) fails Refus
 spec fn Bridge.must_accept(self, command: Command, outlines: [Outline]) -> Bool {
   match command {
     :select(name, _) => @aircraft is none and outlines.any(each => each.name == name)
-    :depart => @aircraft is not none and (@is_parked() or @is_blocked) and not @is_door_open
+    :depart => @aircraft is not none and (@is_parked() or @is_blocked) and @open_doors.is_empty()
     :dock(name) => @can_dock(name)
     :park => @can_park()
     :nudge(nudge) => @can_nudge(nudge)
     :stop => true
-    :open_door | :close_door | :set_load(_) => @aircraft is not none
+    :open_door(door) | :close_door(door) => has_door(@aircraft, door)
+    :set_load(_) => @aircraft is not none
   }
 }
 
@@ -327,7 +344,7 @@ spec fn Bridge.can_nudge(self, nudge: Nudge) -> Bool {
 }
 
 spec fn Bridge.is_free_to_move(self) -> Bool {
-  not @is_blocked and not @is_door_open and @motion is not :moving(_)
+  not @is_blocked and @open_doors.is_empty() and @motion is not :moving(_)
 }
 
 spec fn Bridge.is_heading(self, purpose: Purpose, goal: Pose) -> Bool {
@@ -345,7 +362,7 @@ fn Bridge.select(edit self, take arrival: Aircraft) {
 
 fn Bridge.depart(edit self) {
   @check_has_aircraft()
-  if @is_door_open { fail Refusal.door_open }
+  @check_doors_closed()
   if not @is_parked() and not @is_blocked { fail Refusal.not_parked }
   @aircraft = none
   @is_blocked = false
@@ -400,13 +417,24 @@ fn Bridge.check_has_aircraft(self) {
   if @aircraft is none { fail Refusal.no_aircraft }
 }
 
+fn Bridge.check_has_door(self, door: DoorId) {
+  aircraft = @aircraft else fail Refusal.no_aircraft
+  if door is :named(name) and not aircraft.outline.doors.any(each => each.name == name) {
+    fail Refusal.unknown_door
+  }
+}
+
+fn Bridge.check_doors_closed(self) {
+  if not @open_doors.is_empty() { fail Refusal.door_open }
+}
+
 fn Bridge.check_not_blocked(self) {
   if @is_blocked { fail Refusal.blocked }
 }
 
 fn Bridge.check_may_move(self) {
   @check_not_blocked()
-  if @is_door_open { fail Refusal.door_open }
+  @check_doors_closed()
   if @motion is :moving(_) { fail Refusal.busy }
 }
 
@@ -415,7 +443,7 @@ fn Bridge.check_may_move(self) {
 pub fn Bridge.tick(edit self) {
   // The other rules go by what callers have said of the aircraft, so time leaves that alone.
   claim identical(@aircraft, old @aircraft)
-  claim @is_door_open == old @is_door_open and @load == old @load
+  claim identical(@open_doors, old @open_doors) and @load == old @load
 
   // A resting bridge stays still.
   claim if old @motion is :resting { identical(self, old self) }

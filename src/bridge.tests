@@ -68,14 +68,15 @@ fn Bridge.play_shift(edit self, outline: Outline, actions: [(Action, u8)]) {
       :dock_first => @obey(:dock(outline.doors[0].name), []) catch _ {}
       :dock_last => @obey(:dock(outline.doors[outline.doors.size - 1].name), []) catch _ {}
       :park => @obey(:park, []) catch _ {}
-      :door => @obey(if @is_door_open { :close_door } else { :open_door }, [])
+      :door =>
+        @obey(if @open_doors.is_empty() { :open_door(:unnamed) } else { :close_door(:unnamed) }, [])
       :load(load) => @obey(:set_load(load), [])
     }
 
     @run_checked(10 * Int(seconds))
   }
 
-  for command in [Command.close_door, Command.stop, Command.park] { @obey(command, []) }
+  for command in [Command.close_door(:unnamed), Command.stop, Command.park] { @obey(command, []) }
   @run_checked(10_000)
   expect @activity() == :parked
 }

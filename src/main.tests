@@ -151,10 +151,11 @@ test "an aircraft that stops against the extended bridge may depart once its doo
     order(["nudge reach 30000"])
     wait(61s)
     expect ask("a", select_a320) == "ok blocked"
-    order(["door open"])
+    door = each("", " L1")
+    order(["door open{door}"])
     expect verdict("a", "park") == "error blocked"
     expect verdict("a", "depart") == "error door_open"
-    order(["door closed", "depart"])
+    order(["door closed{door}", "depart"])
     expect status("reach") == "42000"
     order(["park"])
     wait(61s)
@@ -322,6 +323,40 @@ test "with two doors open, the bridge waits for both to close" with scenarios {
   })
 }
 
+test "closing a named door leaves the unnamed one open" with scenarios {
+  with_server(() => {
+    order([select_a320, "dock L1"])
+    wait(80s)
+    order(["door open"])
+    _ = ask("board", "watch")
+    order(["door closed L1"])
+    expect heard("board").is_empty()
+    expect status("door") == "open" and not ask("a", "status").contains("open=")
+    expect verdict("a", "park") == "error door_open"
+  })
+}
+
+test "when one crew closes its door as another opens theirs, the bridge stays" with scenarios {
+  with_server(() => {
+    order([select_a320, "door open L1"])
+    replies = simulate(
+      only: [],
+      () => tasks.all(() => ask("a", "door closed L1"), () => ask("b", "door open L4")),
+    )
+    expect replies == ("ok", "ok") and status("open") == "L4"
+    expect verdict("a", "dock L1") == "error door_open"
+  })
+}
+
+test "a door report names one door at most, by a well-formed name" with scenarios {
+  with_server(() => {
+    order([select_a320])
+    for line in ["door", "door L1", "door open L1 L4", "door closed L1,L4"] {
+      expect ask("a", line) == "error usage: door open|closed [DOOR]"
+    }
+  })
+}
+
 table AnyDoor | in_request: Str | in_event: Str {
   unnamed     | ""              | ""
   first       | " L1"           | " at=L1"
@@ -384,7 +419,7 @@ test "when one caller parks as another opens the door, the bridge doesn't leave"
 
 test "the door and the load belong to an aircraft, and each arrives full" with scenarios {
   with_server(() => {
-    for line in ["door open", "door closed", "load 50"] {
+    for line in ["door open", "door closed", "door open L1", "door closed L1", "load 50"] {
       expect verdict("a", line) == "error no_aircraft"
     }
 

@@ -2,7 +2,7 @@
 import ./aircraft { Coordinate, Skew, Stop }
 import ./bridge { Activity, Bridge, Command, Crossing }
 import ./clearance
-import ./fleet { Load, Name, Outline }
+import ./fleet { Door, Load, Name, Outline }
 import ./pose { Degrees, Pose }
 import ./reports { Report }
 
@@ -21,7 +21,7 @@ table Verb | form: Str {
   park     | "park"
   nudge    | "nudge swing|reach|height AMOUNT"
   stop     | "stop"
-  door     | "door open|closed"
+  door     | "door open|closed [DOOR]"
   load     | "load PERCENT"
 }
 
@@ -50,8 +50,10 @@ fn parse_command(words: [Str]) -> Command? {
     ["nudge", "reach", amount] => :nudge(:reach(try amount.to_int()))
     ["nudge", "height", amount] => :nudge(:height(try amount.to_int()))
     ["stop"] => :stop
-    ["door", "open"] => :open_door
-    ["door", "closed"] => :close_door
+    ["door", "open"] => :open_door(:unnamed)
+    ["door", "open", door] => :open_door(:named(try Name.of(door)))
+    ["door", "closed"] => :close_door(:unnamed)
+    ["door", "closed", door] => :close_door(:named(try Name.of(door)))
     ["load", percent] => :set_load(try Load.of(try percent.to_int()))
     else => none
   }
@@ -66,10 +68,10 @@ fn parse_stop(x: Str, y: Str, skew: Str) -> Stop? {
 }
 
 pub fn describe_fleet(outlines: [Outline]) -> Text {
-  outlines
-    .map(outline => "{outline.name}={outline.doors.map(door => door.name).join(",")}")
-    .join(" ")
+  outlines.map(outline => "{outline.name}={list_names(outline.doors)}").join(" ")
 }
+
+fn list_names(doors: [Door]) -> Text { doors.map(door => door.name).join(",") }
 
 pub fn describe_status(bridge: Bridge) -> Text {
   var fields: List<Text> = [
@@ -80,7 +82,10 @@ pub fn describe_status(bridge: Bridge) -> Text {
   if bridge.aircraft is some(aircraft) {
     fields.push("aircraft={aircraft.outline.name}")
     fields.push("gap={clearance.fuselage_gap(aircraft, bridge.pose).to_fixed(0)}")
-    fields.push("door={describe_door(bridge.is_door_open)} load={bridge.load}")
+    fields.push("door={describe_door(not bridge.open_doors.is_empty())}")
+    open = aircraft.outline.doors.filter(door => bridge.open_doors.has(:named(door.name)))
+    if not open.is_empty() { fields.push("open={list_names(open)}") }
+    fields.push("load={bridge.load}")
   }
 
   if bridge.motion is :docked(berth) { fields.push("sill={berth.door.sill(bridge.load)}") }
@@ -93,7 +98,8 @@ pub fn describe_report(report: Report) -> Text {
     :selected(aircraft) => "selected aircraft={aircraft}"
     :blocked => "blocked"
     :departed => "departed"
-    :door(is_open) => "door {describe_door(is_open)}"
+    :door(:unnamed, is_open) => "door {describe_door(is_open)}"
+    :door(:named(door), is_open) => "door {describe_door(is_open)} at={door}"
     :activity(activity) => describe_activity(activity)
     :slowing => "slowing"
     :ready(docking, floor) => "ready docking={docking} {describe_pose(floor)}"

@@ -1,6 +1,6 @@
 // What watchers are told. Reports come from comparing the bridge before and after each change, so
 // they follow what it really did.
-import ./bridge { Activity, Bridge, Command, Hazard, is_safe_to_cross }
+import ./bridge { Activity, Bridge, Command, DoorId, Hazard, is_safe_to_cross }
 import ./clearance { is_near_fuselage }
 import ./fleet { Name, Outline }
 import ./pose { Pose }
@@ -10,7 +10,7 @@ pub type Report =
   | selected(Name)
   | blocked
   | departed
-  | door(is_open: Bool)
+  | door(door: DoorId, is_open: Bool)
   | activity(Activity)
   | slowing
   | ready(docking: Int, floor: Pose)
@@ -63,7 +63,8 @@ spec fn is_due(report: Report, before: Bridge, after: Bridge) -> Bool {
       before.aircraft is none and after.aircraft is some(arrival) and arrival.outline.name == name
     :blocked => not before.is_blocked and after.is_blocked
     :departed => before.aircraft is not none and after.aircraft is none
-    :door(is_open) => before.is_door_open != is_open and after.is_door_open == is_open
+    :door(door, is_open) =>
+      before.open_doors.has(door) != is_open and after.open_doors.has(door) == is_open
     :activity(activity) => before.activity() != activity and after.activity() == activity
     :slowing => not is_near_fuselage(after.aircraft, before.pose)
       and is_near_fuselage(after.aircraft, after.pose)
@@ -157,7 +158,8 @@ fn general_news(before: Bridge, after: Bridge) -> List<Report> {
   }
 
   if before.aircraft is not none and after.aircraft is none { news.push(:departed) }
-  if after.is_door_open != before.is_door_open { news.push(:door(after.is_door_open)) }
+  news.append(door_news(after.open_doors, before.open_doors, is_open: true))
+  news.append(door_news(before.open_doors, after.open_doors, is_open: false))
   if is_near_fuselage(after.aircraft, after.pose)
       and not is_near_fuselage(after.aircraft, before.pose) {
     news.push(:slowing)
@@ -166,4 +168,16 @@ fn general_news(before: Bridge, after: Bridge) -> List<Report> {
   if after.activity() != before.activity() { news.push(:activity(after.activity())) }
   if after.is_blocked and not before.is_blocked { news.push(:blocked) }
   news
+}
+
+// Reports each of `doors` that isn't among `others`.
+fn door_news(doors: Set<DoorId>, others: Set<DoorId>, is_open: Bool) -> List<Report> {
+  claim result.all(report => report is :door(_, _))
+  claim every report: Report {
+    spec is_news =
+      report is :door(door, state) and state == is_open and doors.has(door) and not others.has(door)
+    result.count(each => each == report) == if is_news { 1 } else { 0 }
+  }
+
+  doors.difference(others).map(door => Report.door(door, is_open))
 }

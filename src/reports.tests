@@ -80,6 +80,7 @@ test "an approach that's cut short is not a docking" {
   var reporter = with_low_sill(0)
   _ = reporter.order(:dock("L1"))
   _ = reporter.tick()
-  expect reporter.order(:open_door) == [:door(true), :activity(:stopped)]
+  door = each(DoorId.unnamed, DoorId.named("L1"))
+  expect reporter.order(:open_door(door)) == [:door(door, true), :activity(:stopped)]
   expect reporter.settle().is_empty() and reporter.bridge.dockings == 0
 }
