@@ -256,6 +256,40 @@ test "the bridge docks, moves on to another door, and parks" with scenarios {
   })
 }
 
+test "a dock from just short of the door, or just below it, goes straight in" with scenarios {
+  with_server(() => {
+    (nudge, least_reach) = each(("reach -100", 24_589), ("height -100", 24_689))
+    for line in [select_a320, "dock L1", "nudge {nudge}"] {
+      order([line])
+      wait(80s)
+    }
+
+    _ = ask("board", "watch")
+    order(["dock L1"])
+    for _ in 0..20 {
+      wait(100ms)
+      expect status("reach").to_int() is some(reach) and least_reach <= reach <= 24_689
+    }
+
+    expect status("cross") == "yes"
+    expect heard("board") == [
+      "event approaching at=L1",
+      "event docked at=L1 docking=2",
+      "event ready docking=2 {at_a320_door}",
+    ]
+
+    // A millimeter further from the sill, it backs out first.
+    for line in ["nudge height -101", "dock L1"] {
+      order([line])
+      wait(10s)
+    }
+
+    expect status("reach") == "23689"
+    wait(80s)
+    expect heard("board").last() == "event ready docking=3 {at_a320_door}"
+  })
+}
+
 test "a door that can't be served is refused" with scenarios {
   with_server(() => {
     for (aircraft, door, reason) in [
