@@ -281,6 +281,18 @@ pub fn Bridge.obey(edit self, command: Command, outlines: [Outline]) fails Refus
     @pose.nudged(nudge) is some(goal) and route.is_direct(move.poses, @pose, goal)
   }
 
+  // **Straight in.** A bridge that's lined up with the door docks without retracting.
+  claim if succeeds
+      and command is :dock(_)
+      and @motion is :moving(move)
+      and move.goal() is some(goal) {
+    if @pose.swing == goal.swing
+        and @pose.reach <= goal.reach
+        and (@pose.height - goal.height).abs() <= 100 {
+      route.goes_straight_in(move.poses, goal)
+    }
+  }
+
   // A repeated `dock` can't interrupt the passengers, or earn a second ready report.
   claim if old @motion is :docked(berth) and command == :dock(berth.door.name) { fails }
 

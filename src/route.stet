@@ -54,6 +54,17 @@ pub spec fn is_direct(poses: [Pose], from: Pose, goal: Pose) -> Bool {
   }
 }
 
+// The bridge never swings or retracts, and it extends only while it's level with the goal.
+pub spec fn goes_straight_in(poses: [Pose], goal: Pose) -> Bool {
+  every i in 1..poses.size { is_straight_in(poses[i - 1], poses[i], goal) }
+}
+
+spec fn is_straight_in(from: Pose, to: Pose, goal: Pose) -> Bool {
+  to.swing == from.swing
+    and to.reach >= from.reach
+    and if to.reach > from.reach { from.height == goal.height and to.height == goal.height }
+}
+
 // Each pose that the bridge would stand at on its way to the goal is clear.
 pub spec fn can_drive(aircraft: Aircraft?, from: Pose, goal: Pose) -> Bool {
   decreases remaining(from, goal)
