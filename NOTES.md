@@ -13,9 +13,6 @@
 - **May the bridge dock once the aircraft's door is open?** The spec only forbids retracting, but
   every move is refused. So if the door opens early, or just after `park`, the bridge stays where it
   is, without following the sill, until the door is closed again. It could be let in, by extending only.
-- **Should a bridge that's already lined up go straight in?** A `dock` from 100 mm short of the door
-  first backs out of the slow zone, so it can take over a minute. Going straight in would take a
-  second, but any change of height would then be made beside the fuselage.
 - **Should the bridge make up for lost time?** Its clock stands still while the server is busy, as
   with planning, which can take 0.2 s for the largest outline. Catching up would keep real time, but
   the bridge would seem to jump, and could move on after a `stop` or a `door open` had been sent.
@@ -38,6 +35,8 @@
 7. A watcher is told every report, once and in order, or else is disconnected.
 8. A docking is at the door that was named, on the aircraft at the gate, and its reports are true of it.
 9. A command is refused only for a reason, and a move that's accepted arrives unless it's stopped.
+10. A bridge that's lined up with a door docks without retracting. It's lined up if it's at exactly that
+    door's swing, at or short of its reach, and at most 100 mm from its sill.
 
 ## Other rules
 - Nothing is saved. After a restart the bridge is parked, the gate is empty, and dockings count from 1.

@@ -72,6 +72,11 @@ changed. A move is answered when it starts. src/refusal.stet lists why a command
 | `load PERCENT` | Says how full the cabin is, which moves the sill |
 | `depart` | The aircraft has left. Its doors must be closed, and the bridge parked or the gate blocked |
 
+**Docking.** A bridge is lined up if it's at exactly the door's swing, at or short of its reach, and at
+most 100 from the sill. It then levels its floor where it stands, and goes straight in. Any other
+approach first retracts as far as it needs to swing and lift away from the fuselage. Either is a new
+docking, with its own `ready`.
+
 **Doors.** Each stays open until it's itself reported closed, and the reports that name none count as
 one more door. While any is open, every move is refused and `status` has `door=open`. It also lists
 the named ones in the fleet file's order, as `open=L1,L2`. Saying what's already so gives no event.
@@ -116,6 +121,8 @@ src/bridge.stet and src/reports.stet, and `stet prove --list-claims` lists them.
 - If no other command comes meanwhile, an accepted `dock` ends docked and safe to cross, a `park` ends
   parked, and a `nudge` ends with its one axis moved by just that amount.
 - A `nudge` never overshoots or moves another axis on its way, so it can't go around anything.
+- If the bridge is lined up, a `dock` never retracts or swings it, and extends it only once its floor
+  is at the height that the sill had when the `dock` was given.
 - A `dock` is refused if the bridge is already docked at that door.
 - With no door open, no block and no move under way, a move within the bridge's travel is accepted if
   its way passes the clearance check. For `dock` and `park`, it's enough that retracting fully, swinging

@@ -282,16 +282,7 @@ pub fn Bridge.obey(edit self, command: Command, outlines: [Outline]) fails Refus
   }
 
   // **Straight in.** A bridge that's lined up with the door docks without retracting.
-  claim if succeeds
-      and command is :dock(_)
-      and @motion is :moving(move)
-      and move.goal() is some(goal) {
-    if @pose.swing == goal.swing
-        and @pose.reach <= goal.reach
-        and (@pose.height - goal.height).abs() <= 100 {
-      route.goes_straight_in(move.poses, goal)
-    }
-  }
+  claim if succeeds and command is :dock(_) { @goes_straight_in_if_lined_up() }
 
   // A repeated `dock` can't interrupt the passengers, or earn a second ready report.
   claim if old @motion is :docked(berth) and command == :dock(berth.door.name) { fails }
@@ -363,6 +354,15 @@ spec fn Bridge.is_heading(self, purpose: Purpose, goal: Pose) -> Bool {
   @motion is :moving(move) and move.purpose == purpose and move.goal() == goal
 }
 
+spec fn Bridge.goes_straight_in_if_lined_up(self) -> Bool {
+  :moving(move) = @motion else return false
+  goal = move.goal() else return false
+  is_lined_up = @pose.swing == goal.swing
+    and @pose.reach <= goal.reach
+    and (@pose.height - goal.height).abs() <= 100
+  not is_lined_up or route.goes_straight_in(move.poses, goal)
+}
+
 // The aircraft is there whatever we answer, so it's never refused for where it or the bridge is.
 fn Bridge.select(edit self, take arrival: Aircraft) {
   if @aircraft is not none { fail Refusal.occupied }
@@ -382,6 +382,7 @@ fn Bridge.depart(edit self) {
 
 fn Bridge.dock(edit self, name: Name) {
   claim if (old self).can_dock(name) { succeeds }
+  claim if succeeds { @goes_straight_in_if_lined_up() }
 
   @check_not_blocked()  // This comes even before an unknown door.
   aircraft = @aircraft else fail Refusal.no_aircraft
@@ -392,7 +393,7 @@ fn Bridge.dock(edit self, name: Name) {
 
   berth = planner.berth(aircraft, door) else fail Refusal.beyond_travel
   goal = berth.at_height(door.sill(@load))
-  poses = route.through(@aircraft, @pose, planner.waypoints(@aircraft, @pose, goal))
+  poses = route.through(@aircraft, @pose, planner.waypoints_to_door(@aircraft, @pose, goal))
   if not goal.has_acceptable_slope() { fail Refusal.too_steep }
   @motion = :moving(Move { purpose: :dock(berth), poses: Frozen.of(poses) })
 }

@@ -265,28 +265,35 @@ test "a dock from just short of the door, or just below it, goes straight in" wi
     }
 
     _ = ask("board", "watch")
+    since = checkpoint()
     order(["dock L1"])
-    for _ in 0..20 {
-      wait(100ms)
+    while status("cross") == "no" {
+      wait(50ms)
+      expect checkpoint().at - since.at < 2000
       expect status("reach").to_int() is some(reach) and least_reach <= reach <= 24_689
     }
 
-    expect status("cross") == "yes"
     expect heard("board") == [
       "event approaching at=L1",
       "event docked at=L1 docking=2",
       "event ready docking=2 {at_a320_door}",
     ]
 
-    // A millimeter further from the sill, it backs out first.
+    // A millimeter further from the sill, it first backs out of the slow zone.
     for line in ["nudge height -101", "dock L1"] {
       order([line])
-      wait(10s)
+      wait(80s)
     }
 
-    expect status("reach") == "23689"
-    wait(80s)
-    expect heard("board").last() == "event ready docking=3 {at_a320_door}"
+    expect heard("board") == [
+      "event undocked docking=2",
+      "event nudging",
+      "event stopped",
+      "event approaching at=L1",
+      "event slowing",
+      "event docked at=L1 docking=3",
+      "event ready docking=3 {at_a320_door}",
+    ]
   })
 }
 
@@ -537,7 +544,6 @@ test "a later docking's events carry its number, the true reasons and the real p
       "event nudging",
       "event stopped",
       "event approaching at=L1",
-      "event slowing",
       "event docked at=L1 docking=2",
       "event ready docking=2 swing=0.00 reach=17000 height=2640 slope=-8.00",
       "event door open",

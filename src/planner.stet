@@ -12,6 +12,9 @@ import ./route { can_drive }
 const docked_gap = 50.0  // between the cab and the door
 const retract_increment = 500
 
+// The furthest that an approach may lift or lower the floor without backing away first.
+const max_leveling = 100
+
 // Where the bridge stands to serve a door.
 pub data Berth { door: Door, swing: Swing, reach: Reach }
 
@@ -38,6 +41,30 @@ pub spec fn has_way(aircraft: Aircraft?, from: Pose, goal: Pose) -> Bool {
 }
 
 spec fn is_short_of(at: Pose, end: Pose) -> Bool { at.swing == end.swing and at.reach <= end.reach }
+
+// A bridge that's lined up levels its floor where it stands, and then goes straight in.
+pub fn waypoints_to_door(aircraft: Aircraft?, from: Pose, goal: Pose) -> List<Pose> {
+  claim result.last() == goal
+  claim if has_way(aircraft, from, goal) { route.can_drive_through(aircraft, from, result) }
+
+  if not is_lined_up(from, goal) { return waypoints(aircraft, from, goal) }
+  leveled = Pose { ..from, height: goal.height }
+  prove if has_way(aircraft, from, goal) {
+    can_drive(aircraft, from, leveled) and can_drive(aircraft, leveled, goal)
+  } by {
+    // Both legs stay short of the goal.
+    route.open_way_can_be_driven(aircraft, from, leveled)
+    route.open_way_can_be_driven(aircraft, leveled, goal)
+  }
+
+  [leveled, goal]
+}
+
+fn is_lined_up(from: Pose, goal: Pose) -> Bool {
+  from.swing == goal.swing
+    and from.reach <= goal.reach
+    and (from.height - goal.height).abs() <= max_leveling
+}
 
 // The height is set during the swing, so the last leg comes straight in, level with the goal.
 pub fn waypoints(aircraft: Aircraft?, from: Pose, goal: Pose) -> List<Pose> {

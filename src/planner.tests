@@ -39,6 +39,23 @@ test "a bridge that's beyond an engine retracts to get around it" {
   expect route.through(long, outboard, plan).last() == door
 }
 
+const a320_door = Pose { swing: 35.9, reach: 24_689, height: 3380 }
+
+test "a bridge that's lined up levels where it stands, however far short it is" {
+  aircraft = samples.aircraft("A320", 15_000, 18_000)
+  start = Pose { ..a320_door, reach: each(12_000, 24_589, 24_689), height: each(3280, 3380, 3480) }
+  expect waypoints_to_door(aircraft, start, a320_door)
+    == [Pose { ..start, height: 3380 }, a320_door]
+}
+
+test "a bridge that's only just out of line backs out of the slow zone" {
+  aircraft = samples.aircraft("A320", 15_000, 18_000)
+  for nudge in [pose.Nudge.swing(0.01), :swing(-0.01), :reach(1), :height(101), :height(-101)] {
+    start = a320_door.nudged(nudge) else panic("it's in range")
+    expect fuselage_gap(aircraft, waypoints_to_door(aircraft, start, a320_door)[0]) > 2000.0
+  }
+}
+
 type X = Int where 0 <= it <= 30_000
 type Y = Int where 10_000 <= it <= 35_000
 type Turn = Degrees where -45 <= it <= 45
@@ -58,7 +75,7 @@ test "from any clear pose, the bridge can park, and can reach each door whose be
   for door in aircraft.outline.doors {
     goal = (berth(aircraft, door) else continue).at_height(door.sill_full)
     if not is_clear(aircraft, goal) { continue }
-    expect route.through(aircraft, start, waypoints(aircraft, start, goal)).last() == goal
+    expect route.through(aircraft, start, waypoints_to_door(aircraft, start, goal)).last() == goal
     expect fuselage_gap(aircraft, goal) <= 55.0
   }
 }

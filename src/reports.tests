@@ -73,7 +73,7 @@ test "backing off by hand ends a docking, and only a new request starts the next
   expect reporter.settle() == [:activity(:stopped)]
 
   _ = reporter.order(:dock("L1"))
-  expect reporter.settle() == [:slowing, :activity(:docked("L1", 2)), :ready(2, floor_at(2640))]
+  expect reporter.settle() == [:activity(:docked("L1", 2)), :ready(2, floor_at(2640))]
 }
 
 test "an approach that's cut short is not a docking" {

@@ -108,6 +108,14 @@ pub fn through(aircraft: Aircraft?, start: Pose, waypoints: [Pose]) -> List<Pose
   claim if succeeds { result.last() == (waypoints.last() else start) }
   claim if succeeds and waypoints is [goal] { is_direct(result, start, goal) }
 
+  // Each leg is finished before the next begins, so leveling and extending don't overlap.
+  spec end = waypoints.last() else start
+  spec levels_then_extends = waypoints is [leveled, _]
+    and leveled == Pose { ..start, height: end.height }
+    and start.swing == end.swing
+    and start.reach <= end.reach
+  claim if succeeds and levels_then_extends { goes_straight_in(result, end) }
+
   // A route is refused exactly when something is in its way.
   claim succeeds == can_drive_through(aircraft, start, waypoints)
 
@@ -121,6 +129,12 @@ pub fn through(aircraft: Aircraft?, start: Pose, waypoints: [Pose]) -> List<Pose
       invariant can_drive(aircraft, at, waypoint) == can_drive(aircraft, from, waypoint)
       invariant poses.first() == start and poses.last() == at and is_safe(aircraft, poses)
       invariant if waypoints is [goal] { is_direct(poses, start, goal) }
+      invariant if levels_then_extends {
+        goes_straight_in(poses, end)
+          and is_between(at, from, waypoint)
+          and if index == 1 { at.height == end.height }
+      }
+
       decreases remaining(at, waypoint)
 
       at = next_pose(aircraft, at, waypoint)
