@@ -1,25 +1,7 @@
 # Notes
 
 ## Open questions
-- **What is a notice told if crossing becomes unsafe after the ready report?** The spec allows one
-  ready report for each docking, but the sill can go on moving. The bridge reports `hold`, and then
-  `resume`, and never a second `ready`.
-- **What if the slope is never acceptable?** "Exactly one ready report" and "only when the slope is
-  acceptable" then disagree. A request to dock is refused if the floor would be too steep. If the
-  sill moves out of range during the approach, the bridge docks and holds, and its ready report
-  waits for the slope. If it leaves first, that docking has none.
-- **Does ready wait for the aircraft's door?** No. It tells the crew that they may open it. A notice
-  that needs both also gets `door open`.
-- **May the bridge dock once the aircraft's door is open?** The spec only forbids retracting, but
-  every move is refused. So if the door opens early, or just after `park`, the bridge stays where it
-  is, without following the sill, until the door is closed again. It could be let in, by extending only.
-- **Should the bridge make up for lost time?** Its clock stands still while the server is busy, as
-  with planning, which can take 0.2 s for the largest outline. Catching up would keep real time, but
-  the bridge would seem to jump, and could move on after a `stop` or a `door open` had been sent.
-- **How does a notice learn that the server has gone?** Only by its connection closing, since there's
-  no heartbeat. After a restart the bridge is parked even if the door was open, and numbers repeat.
-- **Who may command the bridge?** The spec names no accounts, so anyone who can connect may.
-- **The spec gives no figures.** The bridge's size, speeds, clearance and slope are typical ones.
+None.
 
 ## What must always hold
 1. The bridge never moves into, or within, the clearance of an aircraft that it's been told is at the
@@ -39,7 +21,16 @@
     door's swing, at or short of its reach, and at most 100 mm from its sill.
 
 ## Other rules
-- Nothing is saved. After a restart the bridge is parked, the gate is empty, and dockings count from 1.
+- If crossing becomes unsafe after a docking's one `ready`, the bridge reports `hold` and then `resume`.
+- `ready` doesn't wait for the aircraft's door. It tells the crew that they may open it.
+- A `dock` is refused if the floor would be too steep. If the sill moves out of range during the
+  approach, the bridge docks and holds. A docking that's never safe has no `ready`.
+- The clock doesn't make up lost time, so the bridge stands still while the server is busy.
+- There's no sign-in, so anyone who can connect may command the bridge.
+- There's no heartbeat. A watcher learns that the server has gone only by its connection closing.
+- Nothing is saved. After a restart the bridge is parked, even if a door was open, the gate is empty,
+  and dockings count from 1.
+- The bridge's size, speeds, clearance and slope are the figures in README.md.
 - An aircraft arrives full, with its doors closed. To correct its stop, have it depart and select it
   again. A name that isn't in the fleet is refused, and the gate still counts as empty.
 - Room to swing means a full circle, so a stop within it blocks the gate even behind the pivot. At a
@@ -47,8 +38,8 @@
 - The clearance applies at every height, and a move is refused 25 mm short of it. A nudge may bring
   the bridge within 20 mm of the fuselage. A pose that's exactly on a limit is allowed.
 - There's one move at a time, and any caller may stop it. It goes on if its caller disconnects.
-- `door open` is accepted wherever the bridge is, and stops any move. While any door is open, every move
-  is refused, but a docked bridge still follows the sill. `stop` doesn't end that either.
+- `door open` is accepted wherever the bridge is, and stops any move. An open door forbids every move,
+  since someone may be standing in it. A docked bridge still follows the sill, even after a `stop`.
 - A docking begins when a `dock` move reaches the door. An approach that's stopped isn't one, and nor
   is nudging the bridge up to a door. Any move from a door ends the docking.
 - `park` when parked, and a nudge of 0, do nothing. They're accepted whenever the bridge may move.
