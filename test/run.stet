@@ -29,6 +29,8 @@ fn largest_fleet() -> Text {
     """
 }
 
+fn every_door(state: Str) -> Text { List.filled_by(16, i => "door {state} L{i}\n").join("") }
+
 fn read_line(edit connection: Connection) -> Text { connection.read_line(1000).utf8_lossy() }
 
 // Returns the first word of each event, up to and including `last`.
@@ -71,22 +73,28 @@ fn main() {
   // The bridge is sent as far from the door as it goes, so that it has the longest way to plan.
   var operator = watchers.pop() else panic("there are watchers"), heard = List<Text>()
   for (lines, last) in [
+    ("select BIG 0 0 0\ndepart\n", "departed"),
     ("select BIG -60000 20000 10\nnudge swing -90\n", "stopped"),
     ("nudge reach 33000\n", "stopped"),
     ("dock L0\n", "ready"),
-    ("door open\nload 0\n", "resume"),
-    ("door closed\npark\n", "parked"),
+    ("nudge reach -30000\n", "stopped"),
+    ("dock L0\n", "ready"),
+    ("{every_door("open")}door open\nload 0\n", "resume"),
+    ("{every_door("closed")}door closed\npark\n", "parked"),
     ("depart\n", "departed"),
   ] {
     operator.send(lines)
     heard.append(events_until(edit operator, last))
   }
 
-  expected = "selected nudging stopped nudging stopped approaching slowing docked ready door hold "
-    + "resume door undocked parking parked departed"
+  expected = "selected blocked departed selected nudging stopped nudging stopped "
+    + "approaching slowing docked ready undocked nudging stopped approaching slowing docked ready "
+    + "{"door ".repeat(17)}hold resume {"door ".repeat(17)}undocked parking parked departed"
   if heard.join(" ") != expected { panic("wrong events: {heard}") }
   for edit watcher in watchers {
-    if events_until(edit watcher, "departed") != heard { panic("a watcher heard something else") }
+    blocked_visit = events_until(edit watcher, "departed")
+    turnaround = events_until(edit watcher, "departed")
+    if blocked_visit + turnaround != heard { panic("a watcher heard something else") }
   }
 
   if exec.stop(server, :term, 10s) is not :exited(0) { panic("the server didn't stop cleanly") }
