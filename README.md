@@ -116,8 +116,8 @@ src/bridge.stet and src/reports.stet, and `stet prove --list-claims` lists them.
 - `select` puts the named outline at the given stop, where it stays until it departs.
 - A docking is at the berth that's worked out for the named door of that aircraft, and goes by that
   door's sill. A docked bridge closes on the sill at full lifting speed until it's level.
-- Every tick takes a move one step further, until it ends or there's a `stop`, a `door open` or a
-  `select`. Each of those stops it at once, and a stopped or parked bridge stays still.
+- Every tick takes a move one step further, until it ends or a `stop`, `door open` or `select` is
+  accepted. Each of those stops it at once, and a stopped or parked bridge stays still.
 - If no other command comes meanwhile, an accepted `dock` ends docked and safe to cross, a `park` ends
   parked, and a `nudge` ends with its one axis moved by just that amount.
 - A `nudge` never overshoots or moves another axis on its way, so it can't go around anything.
@@ -151,7 +151,8 @@ The proofs stop at these.
   src/plain.tests, on random outlines with up to 8 engines a side, which stand on either side of the
   bridge and face any way.
 - **Smaller things about a move:** that it goes as fast as it may, that the sill moves evenly with the
-  load, which reason a refusal gives, and when the bridge is called `nudging`, `parking` or `stopped`.
+  load, which reason a refusal gives at a gate that isn't blocked, how far an approach that isn't
+  lined up backs out, and when the bridge is called `nudging`, `parking` or `stopped`.
 - **The clock:** that ticks come ten a second, and so the bridge's speed in real time.
 - **Everything on a connection:** the text of requests, replies and events, the events' order and
   their delivery to watchers, callers that act at once, and the limits on lines and on silence.

@@ -214,7 +214,7 @@ pub fn Bridge.obey(edit self, command: Command, outlines: [Outline]) fails Refus
     (old self).must_accept(command, outlines)
   }
 
-  // At a blocked gate, that's the reason that every move is given.
+  // A blocked gate refuses every move, ahead of any other reason.
   claim if old @is_blocked and command is :dock(_) | :park | :nudge(_) { fails :blocked }
 
   // Only time moves the bridge.
