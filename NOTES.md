@@ -14,11 +14,16 @@ None.
    with the sill, and its slope is acceptable and will stay so until a caller changes something.
 5. The bridge never jumps, and it creeps when it's near the fuselage.
 6. A docked bridge follows the sill.
-7. A watcher is told every report, once and in order, or else is disconnected.
+7. A watcher is told every report that it asked for, once and in order, or else is disconnected. That
+   includes every change of the notice, even as it switches between `watch` and `watch notices`.
 8. A docking is at the door that was named, on the aircraft at the gate, and its reports are true of it.
 9. A command is refused only for a reason, and a move that's accepted arrives unless it's stopped.
 10. A bridge that's lined up with a door docks without retracting. It's lined up if it's at exactly that
     door's swing, at or short of its reach, and at most 100 mm from its sill.
+11. The notice shows boarding or deplaning exactly while that flight is open, it's safe to cross, and
+    the door that the bridge is docked at is open by name.
+12. Once the notice has invited passengers across, the bridge never retracts, extends, swings or
+    undocks until that flight is finished, even with every door closed.
 
 ## Other rules
 - If crossing becomes unsafe after a docking's one `ready`, the bridge reports `hold` and then `resume`.
@@ -29,7 +34,7 @@ None.
 - There's no sign-in, so anyone who can connect may command the bridge.
 - There's no heartbeat. A watcher learns that the server has gone only by its connection closing.
 - Nothing is saved. After a restart the bridge is parked, even if a door was open, the gate is empty,
-  and dockings count from 1.
+  no flight is open, and dockings count from 1.
 - The bridge's size, speeds, clearance and slope are the figures in README.md.
 - An aircraft arrives full, with its doors closed. To correct its stop, have it depart and select it
   again. A name that isn't in the fleet is refused, and the gate still counts as empty.
@@ -43,8 +48,12 @@ None.
 - A docking begins when a `dock` move reaches the door. An approach that's stopped isn't one, and nor
   is nudging the bridge up to a door. Any move from a door ends the docking.
 - `park` when parked, and a nudge of 0, do nothing. They're accepted whenever the bridge may move.
+- A flight belongs to the gate. Any caller may finish it, and it stays open if its caller disconnects.
+- An event's `eta` is the one from when the notice changed, however late a watcher reads it. A bridge
+  that's approaching never has an `eta` below 1.
 - Events aren't replayed, so a watcher that reconnects goes by the status that `watch` gives it. One
-  that falls over 10,000 events behind gets `error behind`, and is disconnected.
+  that falls over 10,000 events behind gets `error behind`, and is disconnected. That counts all of the
+  gate's events, even for a watcher that's sent only the notices.
 - An unknown command, or a line over 256 bytes, ends the connection. So do 15 silent minutes, unless
   it's watching. Bad arguments get `error usage`, and a blank line gets nothing.
 - A name is 1 to 32 letters, digits or dashes. Anything else in a name's place is a bad argument.
