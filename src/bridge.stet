@@ -2,6 +2,7 @@
 import ./aircraft { Aircraft, Stop }
 import ./clearance { is_clear }
 import ./fleet { Load, Name, Outline }
+import ./flight { Flight, Stage }
 import ./planner { Berth }
 import ./pose { Nudge, Pose }
 import ./refusal { Refusal }
@@ -23,6 +24,8 @@ pub type Command =
   | open_door(DoorId)
   | close_door(DoorId)
   | set_load(Load)
+  | open_flight(Flight)
+  | finish_flight
 
 pub type Purpose = nudge | park | dock(Berth)
 
@@ -58,6 +61,7 @@ pub type Bridge {
   pub readonly is_blocked: Bool = false,
   pub readonly open_doors: Set<DoorId> = Set(),
   pub readonly load: Load = 100,
+  pub readonly stage: Stage = :idle,
   // How many times the bridge has reached a door, which is the latest docking's number.
   pub readonly dockings: Int = 0,
   // The latest docking at which crossing has been safe, or 0.
@@ -272,7 +276,8 @@ pub fn Bridge.obey(edit self, command: Command, outlines: [Outline]) fails Refus
         and if goal == @pose { @motion == old @motion } else { @is_heading(:nudge, goal) }
       :select(_, _) | :stop | :open_door(_) => @motion
         == if old @motion is :moving(_) { :resting } else { old @motion }
-      :depart | :close_door(_) | :set_load(_) => @motion == old @motion
+      :depart | :close_door(_) | :set_load(_) | :open_flight(_) | :finish_flight =>
+        @motion == old @motion
     }
   }
 
@@ -312,19 +317,33 @@ pub fn Bridge.obey(edit self, command: Command, outlines: [Outline]) fails Refus
       @load = load
       if crossing_at(@motion, @pose, @load) is :yes { @last_ready = @dockings }
     }
+    :open_flight(opened) => {
+      @check_has_aircraft()
+      @check_no_flight()
+      @stage = :waiting(opened)
+    }
+    :finish_flight => {
+      if not @stage.is_open() { fail Refusal.no_flight }
+      @stage = :idle
+    }
   }
 }
 
 spec fn Bridge.must_accept(self, command: Command, outlines: [Outline]) -> Bool {
   match command {
     :select(name, _) => @aircraft is none and outlines.any(each => each.name == name)
-    :depart => @aircraft is not none and (@is_parked() or @is_blocked) and @open_doors.is_empty()
+    :depart => @aircraft is not none
+      and (@is_parked() or @is_blocked)
+      and @open_doors.is_empty()
+      and not @stage.is_open()
     :dock(name) => @can_dock(name)
     :park => @can_park()
     :nudge(nudge) => @can_nudge(nudge)
     :stop => true
     :open_door(door) | :close_door(door) => has_door(@aircraft, door)
     :set_load(_) => @aircraft is not none
+    :open_flight(_) => @aircraft is not none and not @stage.is_open()
+    :finish_flight => @stage.is_open()
   }
 }
 
@@ -373,6 +392,7 @@ fn Bridge.select(edit self, take arrival: Aircraft) {
 }
 
 fn Bridge.depart(edit self) {
+  @check_no_flight()
   @check_has_aircraft()
   @check_doors_closed()
   if not @is_parked() and not @is_blocked { fail Refusal.not_parked }
@@ -439,6 +459,10 @@ fn Bridge.check_has_door(self, door: DoorId) {
 
 fn Bridge.check_doors_closed(self) {
   if not @open_doors.is_empty() { fail Refusal.door_open }
+}
+
+fn Bridge.check_no_flight(self) {
+  if @stage.is_open() { fail Refusal.flight_open }
 }
 
 fn Bridge.check_not_blocked(self) {

@@ -753,3 +753,76 @@ test "the server won't start with a sill that the bridge can't reach" with scena
     expect ended.exit_code == 2 and ended.stderr.contains("sill_full")
   })
 }
+
+// ## Flights
+
+test "an aircraft has one flight at a time, and can't depart while it's open" with scenarios {
+  with_server(() => {
+    order([select_a320])
+    for opening in ["deplane BA431", "board BA432", "board BA432"] {
+      order([opening])
+      close("operator")  // The flight outlasts whoever opened it.
+      for line in [opening, "deplane QF9", "board QF9", "depart"] {
+        expect verdict("a", line) == "error flight_open"
+      }
+
+      expect ask("a", "finish") == "ok"
+      expect verdict("a", "finish") == "error no_flight"
+    }
+
+    order(["depart"])
+  })
+}
+
+test "an open flight is the first reason that an aircraft can't depart" with scenarios {
+  with_server(() => {
+    order([select_a320, "nudge reach 100"])
+    wait(1s)
+    order(["door open", "board BA432"])
+    for (reason, remedy) in [
+      ("flight_open", "finish"),
+      ("door_open", "door closed"),
+      ("not_parked", "park"),
+    ] {
+      expect verdict("a", "depart") == "error {reason}"
+      order([remedy])
+    }
+  })
+}
+
+test "opening or finishing a flight doesn't stop the bridge" with scenarios {
+  with_server(() => {
+    order([select_a320, "dock L1", "deplane BA431", "finish", "board BA432"])
+    wait(80s)
+    expect status("bridge") == "docked"
+  })
+}
+
+test "of callers that open a flight at once, just one succeeds" with scenarios {
+  with_server(() => {
+    order([select_a320])
+    replies = simulate(only: [], () => tasks.map_index(3, i => verdict("{i}", "board BA{i}")))
+    expect replies.sorted() == ["error flight_open", "error flight_open", "ok"]
+  })
+}
+
+test "a refused request about a flight gives no event, and keeps the connection" with scenarios {
+  with_server(() => {
+    _ = ask("a", "watch")
+    expect ask("a", "board BA432") == "error no_aircraft: no aircraft is at the gate"
+    expect ask("a", "finish") == "error no_flight: no flight is open"
+    for (line, form) in [
+      ("board", "board FLIGHT"),
+      ("deplane BA 431", "deplane FLIGHT"),
+      ("board BA/432", "board FLIGHT"),
+      ("finish BA432", "finish"),
+    ] {
+      expect ask("a", line) == "error usage: {form}"
+    }
+
+    expect verdict("a", "deplane {"A".repeat(32)}") == "error no_aircraft"
+    expect verdict("a", "deplane {"A".repeat(33)}") == "error usage"
+    order([select_a320])
+    expect heard("a") == ["event selected aircraft=A320"]
+  })
+}

@@ -3,6 +3,7 @@ import ./aircraft { Coordinate, Skew, Stop }
 import ./bridge { Activity, Bridge, Command, Crossing }
 import ./clearance
 import ./fleet { Door, Load, Name, Outline }
+import ./flight { Flight }
 import ./pose { Degrees, Pose }
 import ./reports { Report }
 
@@ -23,6 +24,9 @@ table Verb | form: Str {
   stop     | "stop"
   door     | "door open|closed [DOOR]"
   load     | "load PERCENT"
+  deplane  | "deplane FLIGHT"
+  board    | "board FLIGHT"
+  finish   | "finish"
 }
 
 pub fn parse(line: Str) -> Request fails BadLine {
@@ -55,6 +59,9 @@ fn parse_command(words: [Str]) -> Command? {
     ["door", "closed"] => :close_door(:unnamed)
     ["door", "closed", door] => :close_door(:named(try Name.of(door)))
     ["load", percent] => :set_load(try Load.of(try percent.to_int()))
+    ["deplane", name] => :open_flight(Flight { name: try Name.of(name), direction: :deplaning })
+    ["board", name] => :open_flight(Flight { name: try Name.of(name), direction: :boarding })
+    ["finish"] => :finish_flight
     else => none
   }
 }

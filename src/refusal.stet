@@ -6,6 +6,8 @@ pub table Refusal  | message: Str {
   unknown_door     | "the aircraft has no such door"
   no_aircraft      | "no aircraft is at the gate"
   occupied         | "an aircraft is already at the gate"
+  no_flight        | "no flight is open"
+  flight_open      | "a flight is open"
   blocked          | "the aircraft stopped too close for the bridge to move"
   not_parked       | "the bridge isn't parked"
   busy             | "the bridge is moving"

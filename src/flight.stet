@@ -1,0 +1,11 @@
+// A flight is one group of passengers, who either leave the aircraft at the gate or board it.
+import ./fleet { Name }
+
+pub type Direction = deplaning | boarding
+
+pub data Flight { name: Name, direction: Direction }
+
+// How far the gate has got with a flight.
+pub type Stage = idle | waiting(Flight)
+
+pub fn Stage.is_open(self) -> Bool { self is :waiting(_) }
