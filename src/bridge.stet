@@ -203,6 +203,13 @@ fn crossing_at(motion: Motion, at: Pose, load: Load) -> Crossing {
   if leveled.has_acceptable_slope() { :yes } else { :hold(:slope) }
 }
 
+// The way is open if it's safe to cross, and the door that the bridge is at is open by name.
+fn is_way_open(motion: Motion, at: Pose, load: Load, open_doors: Set<DoorId>) -> Bool {
+  motion is :docked(berth)
+    and crossing_at(motion, at, load) is :yes
+    and open_doors.has(:named(berth.door.name))
+}
+
 // ## Commands
 
 pub fn Bridge.obey(edit self, command: Command, outlines: [Outline]) fails Refusal {
@@ -327,6 +334,10 @@ pub fn Bridge.obey(edit self, command: Command, outlines: [Outline]) fails Refus
       @stage = :idle
     }
   }
+
+  if @stage is :waiting(waiting) and is_way_open(@motion, @pose, @load, @open_doors) {
+    @stage = :begun(waiting)
+  }
 }
 
 spec fn Bridge.must_accept(self, command: Command, outlines: [Outline]) -> Bool {
@@ -404,7 +415,9 @@ fn Bridge.dock(edit self, name: Name) {
   claim if (old self).can_dock(name) { succeeds }
   claim if succeeds { @goes_straight_in_if_lined_up() }
 
-  @check_not_blocked()  // This comes even before an unknown door.
+  // These two come even before an unknown door.
+  @check_not_in_use()
+  @check_not_blocked()
   aircraft = @aircraft else fail Refusal.no_aircraft
   door =
     aircraft.outline.doors.first_where(each => each.name == name) else fail Refusal.unknown_door
@@ -465,11 +478,16 @@ fn Bridge.check_no_flight(self) {
   if @stage.is_open() { fail Refusal.flight_open }
 }
 
+fn Bridge.check_not_in_use(self) {
+  if @stage is :begun(_) { fail Refusal.in_use }
+}
+
 fn Bridge.check_not_blocked(self) {
   if @is_blocked { fail Refusal.blocked }
 }
 
 fn Bridge.check_may_move(self) {
+  @check_not_in_use()
   @check_not_blocked()
   @check_doors_closed()
   if @motion is :moving(_) { fail Refusal.busy }
@@ -524,6 +542,9 @@ pub fn Bridge.tick(edit self) {
   }
 
   if crossing_at(@motion, @pose, @load) is :yes { @last_ready = @dockings }
+  if @stage is :waiting(waiting) and is_way_open(@motion, @pose, @load, @open_doors) {
+    @stage = :begun(waiting)
+  }
 }
 
 spec fn Bridge.has_finished(self, move: Move) -> Bool {

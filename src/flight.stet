@@ -5,7 +5,7 @@ pub type Direction = deplaning | boarding
 
 pub data Flight { name: Name, direction: Direction }
 
-// How far the gate has got with a flight.
-pub type Stage = idle | waiting(Flight)
+// How far the gate has got with a flight. Once one has begun, there may be people in the tunnel.
+pub type Stage = idle | waiting(Flight) | begun(Flight)
 
-pub fn Stage.is_open(self) -> Bool { self is :waiting(_) }
+pub fn Stage.is_open(self) -> Bool { self is :waiting(_) | :begun(_) }

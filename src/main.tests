@@ -826,3 +826,75 @@ test "a refused request about a flight gives no event, and keeps the connection"
     expect heard("a") == ["event selected aircraft=A320"]
   })
 }
+
+// Like `order`, but each move, and any leveling, is left to end.
+fn carry_out(lines: [Str]) {
+  for line in lines {
+    order([line])
+    wait(if line.cut(' ').0 is "dock" | "nudge" | "park" { 120s } else { 6s })
+  }
+}
+
+test "once a flight has begun, the bridge only follows the sill until it's finished"
+    with scenarios {
+  with_server(() => {
+    carry_out([select_a320, "dock L1"])
+    order(each(["door open L1", "deplane BA431"], ["board BA432", "door open L1"]))
+    for door in ["door open L1", "door closed L1"] {
+      order([door])
+      for line in ["park", "nudge height 0", "nudge reach 99999", "dock L1", "dock L4", "dock R9"] {
+        expect ask("a", line) == "error in_use: there may be people in the tunnel"
+      }
+    }
+
+    expect verdict("a", "dock L/1") == "error usage"
+    expect verdict("a", "depart") == "error flight_open"
+    carry_out(["stop", "load 0"])
+    expect [status("bridge"), status("height")] == ["docked", "3480"]
+    order(["finish", "park"])
+  })
+}
+
+test "a flight hasn't begun if its door was open only before it, or while crossing was unsafe"
+    with scenarios {
+  with_server(() => {
+    carry_out([select_a320, "dock L1"])
+    order(["door open L1", "deplane BA431", "door closed L1", "finish", "board BA432"])
+    order(["nudge height 0", "load 0", "door open L1", "door closed L1"])
+    expect status("reason") == "step"
+    wait(2s)
+    order(["park"])
+  })
+}
+
+test "a flight begins when the floor and the sill meet at an open door" with scenarios {
+  with_server(() => {
+    carry_out([select_a320, "dock L1"])
+    order(["board BA432", "load 0", "door open L1"])
+    expect verdict("a", "park") == "error door_open"
+
+    // Either the sill drops to the rising floor for less than a tick, or the floor reaches it.
+    if each(true, false) {
+      expect ask("a", "load 70\nstatus\nload 0").contains("cross=yes")
+      expect ask("a", "door closed L1\nstatus").contains("reason=step")
+    } else {
+      wait(2s)
+    }
+
+    expect verdict("a", "park") == "error in_use"
+  })
+}
+
+test "when one caller parks as another lets passengers in, just one of those happens"
+    with scenarios {
+  with_server(() => {
+    carry_out([select_a320, "dock L1", "board BA432"])
+    (parking, _) = simulate(
+      only: [],
+      () => tasks.all(() => verdict("a", "park"), () => ask("b", "door open L1\ndoor closed L1")),
+    )
+    expect parking is "ok" | "error in_use"
+    expect (status("bridge") == "docked") == (parking != "ok")
+    expect (verdict("a", "park") == "error in_use") == (parking != "ok")
+  })
+}

@@ -8,6 +8,7 @@ pub table Refusal  | message: Str {
   occupied         | "an aircraft is already at the gate"
   no_flight        | "no flight is open"
   flight_open      | "a flight is open"
+  in_use           | "there may be people in the tunnel"
   blocked          | "the aircraft stopped too close for the bridge to move"
   not_parked       | "the bridge isn't parked"
   busy             | "the bridge is moving"
