@@ -35,7 +35,9 @@ pub data Move { purpose: Purpose, poses: Frozen<List<Pose>>, at: Size = 0 }
 spec fn Move.goal(self) -> Pose? { @poses.last() }
 
 // Even a move that begins at its goal takes a tick to end.
-spec fn Move.ticks_left(self) -> Int { max(@poses.size - 1 - @at, 1) }
+fn Move.ticks_left(self) -> Int { max(@poses.size - 1 - @at, 1) }
+
+pub fn Move.seconds_left(self) -> Int { (@ticks_left() * route.tick.ms()).ceil_div(1000) }
 
 pub type Motion = resting | moving(Move) | docked(Berth)
 
@@ -203,6 +205,8 @@ fn crossing_at(motion: Motion, at: Pose, load: Load) -> Crossing {
   if leveled.has_acceptable_slope() { :yes } else { :hold(:slope) }
 }
 
+pub fn Bridge.has_open_way(self) -> Bool { is_way_open(@motion, @pose, @load, @open_doors) }
+
 // The way is open if it's safe to cross, and the door that the bridge is at is open by name.
 fn is_way_open(motion: Motion, at: Pose, load: Load, open_doors: Set<DoorId>) -> Bool {
   motion is :docked(berth)
@@ -329,10 +333,7 @@ pub fn Bridge.obey(edit self, command: Command, outlines: [Outline]) fails Refus
       @check_no_flight()
       @stage = :waiting(opened)
     }
-    :finish_flight => {
-      if not @stage.is_open() { fail Refusal.no_flight }
-      @stage = :idle
-    }
+    :finish_flight => @finish_flight()
   }
 
   if @stage is :waiting(waiting) and is_way_open(@motion, @pose, @load, @open_doors) {
@@ -409,6 +410,7 @@ fn Bridge.depart(edit self) {
   if not @is_parked() and not @is_blocked { fail Refusal.not_parked }
   @aircraft = none
   @is_blocked = false
+  @stage = :idle
 }
 
 fn Bridge.dock(edit self, name: Name) {
@@ -457,6 +459,14 @@ fn Bridge.nudge(edit self, nudge: Nudge) {
 // A docked bridge stays docked, and goes on following the sill.
 fn Bridge.stop(edit self) {
   if @motion is :moving(_) { @motion = :resting }
+}
+
+fn Bridge.finish_flight(edit self) {
+  @stage = match @stage {
+    :idle | :closed(_) => fail Refusal.no_flight
+    :begun(finished) if finished.direction is :boarding => :closed(finished.name)
+    :begun(_) | :waiting(_) => :idle
+  }
 }
 
 fn Bridge.check_has_aircraft(self) {

@@ -6,6 +6,7 @@ pub type Direction = deplaning | boarding
 pub data Flight { name: Name, direction: Direction }
 
 // How far the gate has got with a flight. Once one has begun, there may be people in the tunnel.
-pub type Stage = idle | waiting(Flight) | begun(Flight)
+// `closed` is what's left by the finish of a boarding that had begun.
+pub type Stage = idle | waiting(Flight) | begun(Flight) | closed(Name)
 
 pub fn Stage.is_open(self) -> Bool { self is :waiting(_) | :begun(_) }

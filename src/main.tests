@@ -816,6 +816,7 @@ test "a refused request about a flight gives no event, and keeps the connection"
       ("deplane BA 431", "deplane FLIGHT"),
       ("board BA/432", "board FLIGHT"),
       ("finish BA432", "finish"),
+      ("notice now", "notice"),
     ] {
       expect ask("a", line) == "error usage: {form}"
     }
@@ -896,5 +897,54 @@ test "when one caller parks as another lets passengers in, just one of those hap
     expect parking is "ok" | "error in_use"
     expect (status("bridge") == "docked") == (parking != "ok")
     expect (verdict("a", "park") == "error in_use") == (parking != "ok")
+  })
+}
+
+// ## The notice
+
+// Checks the notice, both by itself and at the end of the status.
+fn expect_shown(shown: Str) {
+  expect ask("status", "notice") == "ok show={shown}"
+  reply = ask("status", "status")
+  expect if shown == "none" { not reply.contains("show") } else { reply.ends_with(" show={shown}") }
+}
+
+test "only a boarding that had begun shows as closed, until the next flight or the departure"
+    with scenarios {
+  with_server(() => {
+    expect_shown("none")
+    for (line, shown) in [
+      (select_a320, "none"),
+      ("board BA1", "wait flight=BA1 for=boarding why=bridge"),
+      ("dock L1", "wait flight=BA1 for=boarding why=door"),
+      ("door open L1", "boarding flight=BA1"),
+      ("finish", "closed flight=BA1"),
+      ("deplane BA2", "deplaning flight=BA2"),
+      ("finish", "none"),
+      ("board BA3", "boarding flight=BA3"),
+      ("door closed L1", "paused flight=BA3 for=boarding why=door"),
+      ("finish", "closed flight=BA3"),
+      ("board BA3", "wait flight=BA3 for=boarding why=door"),
+      ("finish", "none"),
+      ("door open L1", "none"),
+      ("board BA4", "boarding flight=BA4"),
+      ("finish", "closed flight=BA4"),
+      ("door closed L1", "closed flight=BA4"),
+      ("park", "closed flight=BA4"),
+      ("depart", "none"),
+      (select_a320, "none"),
+    ] {
+      carry_out([line])
+      expect_shown(shown)
+    }
+  })
+}
+
+test "a refused depart or finish leaves a flight showing as closed" with scenarios {
+  with_server(() => {
+    carry_out([select_a320, "dock L1", "door open L1", "board BA432", "finish", "door closed L1"])
+    expect verdict("a", "depart") == "error not_parked"
+    expect verdict("a", "finish") == "error no_flight"
+    expect_shown("closed flight=BA432")
   })
 }

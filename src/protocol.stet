@@ -4,10 +4,11 @@ import ./bridge { Activity, Bridge, Command, Crossing }
 import ./clearance
 import ./fleet { Door, Load, Name, Outline }
 import ./flight { Flight }
+import ./notice { Delay, Notice }
 import ./pose { Degrees, Pose }
 import ./reports { Report }
 
-pub type Request = fleet | status | watch | command(Command)
+pub type Request = fleet | status | notice | watch | command(Command)
 
 // An unknown command ends the connection, since the client may be speaking some other protocol.
 pub type BadLine = unknown_command | usage(Text)
@@ -15,6 +16,7 @@ pub type BadLine = unknown_command | usage(Text)
 table Verb | form: Str {
   fleet    | "fleet"
   status   | "status"
+  notice   | "notice"
   watch    | "watch"
   select   | "select AIRCRAFT X Y SKEW"
   depart   | "depart"
@@ -39,6 +41,7 @@ fn parse_words(words: [Str]) -> Request? {
   match words {
     ["fleet"] => :fleet
     ["status"] => :status
+    ["notice"] => :notice
     ["watch"] => :watch
     else => :command(try parse_command(words))
   }
@@ -97,7 +100,31 @@ pub fn describe_status(bridge: Bridge) -> Text {
 
   if bridge.motion is :docked(berth) { fields.push("sill={berth.door.sill(bridge.load)}") }
   if bridge.is_blocked { fields.push("blocked=yes") }
+  shown = notice.shown(bridge)
+  if shown is not :blank { fields.push(describe_notice(shown)) }
   fields.join(" ")
+}
+
+pub fn describe_notice(shown: Notice) -> Text {
+  match shown {
+    :blank => "show=none"
+    :wait(flight, why) => "show=wait {describe_delay(flight, why)}"
+    :cross(flight) => "show={flight.direction.name} flight={flight.name}"
+    :paused(flight, why) => "show=paused {describe_delay(flight, why)}"
+    :closed(name) => "show=closed flight={name}"
+  }
+}
+
+fn describe_delay(flight: Flight, delay: Delay) -> Text {
+  why: Text = match delay {
+    :blocked => "blocked"
+    :approaching(eta) => "approaching eta={eta}"
+    :bridge => "bridge"
+    :floor(hazard) => hazard.name
+    :door => "door"
+  }
+
+  "flight={flight.name} for={flight.direction.name} why={why}"
 }
 
 pub fn describe_report(report: Report) -> Text {

@@ -5,6 +5,7 @@ import tasks
 import server/listener
 import ./fleet { Outline }
 import ./gate { Gate }
+import ./notice
 import ./protocol
 
 const max_line_size = 256
@@ -60,6 +61,7 @@ fn Caller.reply(edit self, line: Str, outlines: [Outline]) -> Text? {
   match request {
     :fleet => "ok {protocol.describe_fleet(outlines)}\n"
     :status => shared_state.read(Gate, state => status_reply(state))
+    :notice => shared_state.read(Gate, state => notice_reply(state))
     :watch => {
       (count, reply) = shared_state.read(Gate, state => (state.report_count, status_reply(state)))
       @reports_seen = @reports_seen else count
@@ -77,6 +79,10 @@ fn Caller.reply(edit self, line: Str, outlines: [Outline]) -> Text? {
 
 fn status_reply(state: gate.State) -> Text {
   "ok {protocol.describe_status(state.reporter.bridge)}\n"
+}
+
+fn notice_reply(state: gate.State) -> Text {
+  "ok {protocol.describe_notice(notice.shown(state.reporter.bridge))}\n"
 }
 
 pub fn send_goodbye(socket: net.Conn, reason: listener.EndReason) {
