@@ -31,3 +31,11 @@ fn delay(bridge: Bridge) -> Delay? {
     :yes => if bridge.has_open_way() { none } else { :door }
   }
 }
+
+// The eta counting down isn't a change.
+pub fn is_change(before: Notice, after: Notice) -> Bool {
+  match (before, after) {
+    (:wait(first, :approaching(_)), :wait(second, :approaching(_))) => first != second
+    else => before != after
+  }
+}

@@ -140,6 +140,7 @@ pub fn describe_report(report: Report) -> Text {
     :hold(docking, hazard) => "hold docking={docking} reason={hazard.name}"
     :resume(docking) => "resume docking={docking}"
     :undocked(docking) => "undocked docking={docking}"
+    :notice(shown) => "notice {describe_notice(shown)}"
   }
 }
 

@@ -3,6 +3,7 @@
 import ./bridge { Activity, Bridge, Command, DoorId, Hazard, is_safe_to_cross }
 import ./clearance { is_near_fuselage }
 import ./fleet { Name, Outline }
+import ./notice { Notice }
 import ./pose { Pose }
 import ./refusal { Refusal }
 
@@ -17,6 +18,7 @@ pub type Report =
   | hold(docking: Int, hazard: Hazard)
   | resume(docking: Int)
   | undocked(docking: Int)
+  | notice(Notice)
 
 // A bridge that can't change without the reports of that change being returned.
 pub type Reporter {
@@ -40,8 +42,8 @@ spec fn is_safe(bridge: Bridge) -> Bool {
   is_safe_to_cross(bridge.motion, bridge.pose, bridge.load)
 }
 
-// **Notices.** Passengers are invited to cross exactly when it has become safe, and are warned
-// whenever it has stopped being safe, and never while it is.
+// **Crossing.** Watchers are told that it's safe to cross exactly when it has become so, and are
+// warned whenever it has stopped being safe, and never while it is.
 spec fn is_truthful(reports: [Report], before: Bridge, after: Bridge) -> Bool {
   invites = reports.any(report => report is :ready(_, _) | :resume(_))
   warns = reports.any(report => report is :hold(_, _) | :undocked(_))
@@ -78,11 +80,12 @@ spec fn is_due(report: Report, before: Bridge, after: Bridge) -> Bool {
       not before.is_held_by(hazard) and after.is_held_by(hazard) and docking == after.dockings
     :undocked(docking) =>
       before.motion is :docked(_) and after.motion is not :docked(_) and docking == before.dockings
+    :notice(shown) => shown == notice.shown(after) and notice.is_change(notice.shown(before), shown)
   }
 }
 
 spec fn is_about_crossing(report: Report) -> Bool {
-  report is :ready(_, _) | :resume(_) | :hold(_, _) | :undocked(_)
+  report is :ready(_, _) | :resume(_) | :hold(_, _) | :undocked(_) | :notice(_)
 }
 
 // These two are for claims, which can't call a method that edits.
@@ -131,8 +134,16 @@ pub fn Reporter.tick(edit self) -> List<Report> {
   reports
 }
 
-// A bridge is reported undocked before it's reported moving, and docked before it's reported ready.
+// A change of the notice comes after that change's other reports.
 fn between(before: Bridge, after: Bridge) -> List<Report> {
+  var news = bridge_news(before, after)
+  shown = notice.shown(after)
+  if notice.is_change(notice.shown(before), shown) { news.push(:notice(shown)) }
+  news
+}
+
+// A bridge is reported undocked before it's reported moving, and docked before it's reported ready.
+fn bridge_news(before: Bridge, after: Bridge) -> List<Report> {
   news = general_news(before, after)
   if after.crossing() == before.crossing() { return news }
   docking = after.dockings
