@@ -817,6 +817,7 @@ test "a refused request about a flight gives no event, and keeps the connection"
       ("board BA/432", "board FLIGHT"),
       ("finish BA432", "finish"),
       ("notice now", "notice"),
+      ("watch doors", "watch [notices]"),
     ] {
       expect ask("a", line) == "error usage: {form}"
     }
@@ -1071,5 +1072,112 @@ test "a flight may open at a blocked gate, and waits there" with scenarios {
     expect verdict("a", "depart") == "error flight_open"
     order(["finish"])
     expect verdict("a", "depart") == "error door_open"
+  })
+}
+
+// ## Screens
+
+test "a screen is sent just the notices, from when it joins until it switches" with scenarios {
+  with_server(() => {
+    notices = [
+      "wait flight=BA431 for=deplaning why=bridge",
+      "wait flight=BA431 for=deplaning why=approaching eta=68",
+      "wait flight=BA431 for=deplaning why=door",
+      "deplaning flight=BA431",
+      "none",
+      "boarding flight=BA432",
+      "closed flight=BA432",
+      "none",
+    ].map(shown => "event notice show={shown}")
+    expect ask("early", "watch notices") == "ok show=none"
+    carry_out([select_a320, "deplane BA431", "dock L1", "door open L1"])
+    for screen in ["late", "switching"] {
+      expect ask(screen, "watch notices") == "ok show=deplaning flight=BA431"
+    }
+
+    carry_out(["finish", "board BA432", "finish", "door closed L1", "park"])
+    expect heard("switching") == notices[4..7]
+    reply = ask("switching", "watch")
+    expect reply.starts_with("ok bridge=parked") and reply.ends_with(" show=closed flight=BA432")
+
+    order(["depart"])
+    expect heard("early") == notices
+    expect heard("late") == notices[4..]
+    expect heard("switching") == ["event departed", "event notice show=none"]
+  })
+}
+
+test "a watcher that switches to notices may still send any request" with scenarios {
+  with_server(() => {
+    _ = ask("a", "watch")
+    expect ask("a", "{select_a320}\nwatch notices\ndoor open\nboard BA1\nfinish").lines() == [
+      "ok",
+      "event selected aircraft=A320",
+      "ok show=none",
+      "ok",
+      "ok",
+      "event notice show=wait flight=BA1 for=boarding why=bridge",
+      "ok",
+      "event notice show=none",
+    ]
+  })
+}
+
+test "a watcher that keeps switching amid changes gets each notice once" with scenarios {
+  with_server(() => {
+    carry_out([select_a320, "dock L1"])
+    _ = ask("screen", "watch notices")
+    (_, replies) = simulate(
+      only: [],
+      () => tasks.all(
+        () => ask("a", "board BA1\ndoor open L1\ndoor closed L1\nfinish"),
+        () => ask("screen", "watch\nwatch notices\n".repeat(3)),
+      ),
+    )
+
+    var told: List<Text> = ["none"], is_screen = true
+    for line in replies.lines().map(each => copy each) + heard("screen") {
+      shown = line.cut_text("show=").1 else "none"
+      if line.starts_with("ok") {
+        expect told.last() == shown
+        is_screen = line.starts_with("ok show=")
+      } else if line.starts_with("event notice") {
+        told.push(shown)
+      } else {
+        expect not is_screen
+      }
+    }
+
+    expect told == [
+      "none",
+      "wait flight=BA1 for=boarding why=door",
+      "boarding flight=BA1",
+      "paused flight=BA1 for=boarding why=door",
+      "closed flight=BA1",
+    ]
+  })
+}
+
+test "a screen outlasts a silent hour, and more of the other events than are kept" with scenarios {
+  with_server(() => {
+    order([select_a320])
+    _ = ask("screen", "watch notices")
+    for _ in 0..11 { _ = ask("a", "door open\ndoor closed\n".repeat(500)) }
+    wait(1h, jumps: 10)
+    expect ask("b", "board BA1") == "ok"
+    expect heard("screen") == ["event notice show=wait flight=BA1 for=boarding why=bridge"]
+  })
+}
+
+test "a screen that stops reading is told when it has missed notices" with scenarios {
+  with_server(() => {
+    order([select_a320])
+    _ = ask("slow", "watch notices")
+    for _ in 0..14 { _ = ask("a", "board BA1\nfinish\n".repeat(500)) }
+    reply = scenarios.write_bytes_until("slow", "", 10s, so_far => so_far.is_closed())
+    text = reply.bytes().utf8_lossy()
+    events = text.strip_suffix("error behind: goodbye\n") else panic("it wasn't told")
+    pair = "event notice show=wait flight=BA1 for=boarding why=bridge\nevent notice show=none\n"
+    expect pair.repeat(7000).starts_with(events)
   })
 }

@@ -8,7 +8,10 @@ import ./notice { Delay, Notice }
 import ./pose { Degrees, Pose }
 import ./reports { Report }
 
-pub type Request = fleet | status | notice | watch | command(Command)
+// Which events a watcher is sent.
+pub type Feed = everything | notices
+
+pub type Request = fleet | status | notice | watch(Feed) | command(Command)
 
 // An unknown command ends the connection, since the client may be speaking some other protocol.
 pub type BadLine = unknown_command | usage(Text)
@@ -17,7 +20,7 @@ table Verb | form: Str {
   fleet    | "fleet"
   status   | "status"
   notice   | "notice"
-  watch    | "watch"
+  watch    | "watch [notices]"
   select   | "select AIRCRAFT X Y SKEW"
   depart   | "depart"
   dock     | "dock DOOR"
@@ -42,7 +45,8 @@ fn parse_words(words: [Str]) -> Request? {
     ["fleet"] => :fleet
     ["status"] => :status
     ["notice"] => :notice
-    ["watch"] => :watch
+    ["watch"] => :watch(:everything)
+    ["watch", "notices"] => :watch(:notices)
     else => :command(try parse_command(words))
   }
 }

@@ -6,7 +6,7 @@ import server/listener
 import ./fleet { Outline }
 import ./gate { Gate }
 import ./notice
-import ./protocol
+import ./protocol { Feed }
 
 const max_line_size = 256
 
@@ -19,8 +19,8 @@ pub const options: listener.Options = listener.Options {
 }
 
 // What one connection remembers. If it's watching, `reports_seen` counts the gate's reports from
-// before it began, and those that it has been sent.
-type Caller { reports_seen: Int? = none }
+// before it began, and those that it has been sent or that its feed left out.
+type Caller { reports_seen: Int? = none, feed: Feed = :everything }
 
 pub fn handle_connection(edit connection: listener.Connection, outlines: [Outline]) {
   var caller = Caller {}
@@ -45,8 +45,9 @@ fn Caller.has_news(self) -> Bool {
 // Returns the lines that a watcher hasn't had yet, or none if it has missed some.
 fn Caller.take_news(edit self) -> Text? {
   seen = @reports_seen else return ""
-  reports = try shared_state.read(Gate, state => state.reports_after(seen))
+  var reports = try shared_state.read(Gate, state => state.reports_after(seen))
   @reports_seen = seen + reports.size
+  if @feed is :notices { reports.retain(report => report is :notice(_)) }
   reports.map(report => "event {protocol.describe_report(report)}\n").join("")
 }
 
@@ -62,9 +63,11 @@ fn Caller.reply(edit self, line: Str, outlines: [Outline]) -> Text? {
     :fleet => "ok {protocol.describe_fleet(outlines)}\n"
     :status => shared_state.read(Gate, state => status_reply(state))
     :notice => shared_state.read(Gate, state => notice_reply(state))
-    :watch => {
-      (count, reply) = shared_state.read(Gate, state => (state.report_count, status_reply(state)))
+    :watch(feed) => {
+      (count, reply) =
+        shared_state.read(Gate, state => (state.report_count, watch_reply(state, feed)))
       @reports_seen = @reports_seen else count
+      @feed = feed
       reply
     }
     :command(command) => {
@@ -74,6 +77,13 @@ fn Caller.reply(edit self, line: Str, outlines: [Outline]) -> Text? {
 
       if reports.has(:blocked) { "ok blocked\n" } else { "ok\n" }
     }
+  }
+}
+
+fn watch_reply(state: gate.State, feed: Feed) -> Text {
+  match feed {
+    :everything => status_reply(state)
+    :notices => notice_reply(state)
   }
 }
 
