@@ -7,6 +7,8 @@ import net
 import settings
 import server/listener { Connection }
 
+const longest_flight = "F".repeat(32)
+
 // A small round shape with as many corners as a polygon may have.
 fn ring(aft: Int) -> Text {
   corners = List.filled_by(32, i => {
@@ -45,6 +47,25 @@ fn events_until(edit connection: Connection, last: Str) -> List<Text> {
   names
 }
 
+// A screen has had the notices of one boarding, and no other event.
+fn check_screen(edit screen: Connection) {
+  waiting = "flight={longest_flight} for=boarding why="
+  for shown in [
+    "wait {waiting}bridge",
+    "wait {waiting}approaching",
+    "wait {waiting}door",
+    "boarding flight={longest_flight}",
+    "paused {waiting}step",
+    "boarding flight={longest_flight}",
+    "paused {waiting}door",
+    "closed flight={longest_flight}",
+    "none",
+  ] {
+    line = read_line(edit screen)
+    if line.cut_text(" eta=").0 != "event notice show={shown}" { panic("wrong notice: {line}") }
+  }
+}
+
 fn main() {
   program = Env.get("PROGRAM") else panic("PROGRAM isn't set")
   port = settings.port("PORT") else panic("PORT isn't set")
@@ -70,6 +91,11 @@ fn main() {
     watchers.push(watcher)
   }
 
+  screen_socket = net.connect("127.0.0.1", port)
+  var screen = listener.wrap_outgoing(screen_socket.id(), 30s)
+  screen.send("watch notices\n")
+  if read_line(edit screen) != "ok show=none" { panic("there's a notice already") }
+
   // The bridge is sent as far from the door as it goes, so that it has the longest way to plan.
   var operator = watchers.pop() else panic("there are watchers"), heard = List<Text>()
   for (lines, last) in [
@@ -78,9 +104,9 @@ fn main() {
     ("nudge reach 33000\n", "stopped"),
     ("dock L0\n", "ready"),
     ("nudge reach -30000\n", "stopped"),
-    ("dock L0\n", "ready"),
+    ("board {longest_flight}\ndock L0\n", "ready"),
     ("{every_door("open")}door open\nload 0\n", "resume"),
-    ("{every_door("closed")}door closed\npark\n", "parked"),
+    ("{every_door("closed")}door closed\nfinish\npark\n", "parked"),
     ("depart\n", "departed"),
   ] {
     operator.send(lines)
@@ -88,8 +114,10 @@ fn main() {
   }
 
   expected = "selected blocked departed selected nudging stopped nudging stopped "
-    + "approaching slowing docked ready undocked nudging stopped approaching slowing docked ready "
-    + "{"door ".repeat(17)}hold resume {"door ".repeat(17)}undocked parking parked departed"
+    + "approaching slowing docked ready undocked nudging stopped "
+    + "notice approaching notice slowing docked ready notice "
+    + "door notice {"door ".repeat(16)}hold notice resume notice "
+    + "door notice {"door ".repeat(16)}notice undocked parking parked departed"
   if heard.join(" ") != expected { panic("wrong events: {heard}") }
   for edit watcher in watchers {
     blocked_visit = events_until(edit watcher, "departed")
@@ -97,5 +125,6 @@ fn main() {
     if blocked_visit + turnaround != heard { panic("a watcher heard something else") }
   }
 
+  check_screen(edit screen)
   if exec.stop(server, :term, 10s) is not :exited(0) { panic("the server didn't stop cleanly") }
 }
