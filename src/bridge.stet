@@ -35,9 +35,12 @@ pub data Move { purpose: Purpose, poses: Frozen<List<Pose>>, at: Size = 0 }
 spec fn Move.goal(self) -> Pose? { @poses.last() }
 
 // Even a move that begins at its goal takes a tick to end.
-fn Move.ticks_left(self) -> Int { max(@poses.size - 1 - @at, 1) }
+pub spec fn Move.ticks_left(self) -> Int { max(@poses.size - 1 - @at, 1) }
 
-pub fn Move.seconds_left(self) -> Int { (@ticks_left() * route.tick.ms()).ceil_div(1000) }
+pub fn Move.seconds_left(self) -> Int {
+  ticks = max(@poses.size - 1 - @at, 1)
+  (ticks * route.tick.ms()).ceil_div(1000)
+}
 
 pub type Motion = resting | moving(Move) | docked(Berth)
 
@@ -121,6 +124,18 @@ pub type Bridge {
     }
   }
 
+  // **Flights.** One has begun if the way is open, and none outlasts its aircraft.
+  claim if @is_walkable() { @stage is not :waiting(_) }
+  claim if @aircraft is none { @stage is :idle }
+
+  // **People in the tunnel.** Once a flight has begun, the bridge stays where it is at its door.
+  claim if @stage is :begun(_) { @motion is :docked(_) }
+  claim every method {
+    if old @stage is :begun(_) {
+      @pose.reach == old @pose.reach and @pose.swing == old @pose.swing and @motion == old @motion
+    }
+  }
+
   // **Speed.** The bridge never jumps, and it creeps near the fuselage.
   claim every method { route.is_paced(@aircraft, old @pose, @pose) }
 
@@ -148,6 +163,13 @@ pub spec fn is_safe_to_cross(motion: Motion, at: Pose, load: Load) -> Bool {
     and (at.height - berth.door.sill(load)).abs() <= 25
     and 12 * (at.height - 4000).abs() <= at.reach
     and 12 * (berth.door.sill(load) - 4000).abs() <= at.reach
+}
+
+// People could walk all the way between the terminal and the cabin.
+pub spec fn Bridge.is_walkable(self) -> Bool {
+  is_safe_to_cross(@motion, @pose, @load)
+    and @motion is :docked(berth)
+    and @open_doors.has(:named(berth.door.name))
 }
 
 // Why a docked bridge can't be crossed. A floor that's already too steep comes before a step.
@@ -223,14 +245,37 @@ pub fn Bridge.obey(edit self, command: Command, outlines: [Outline]) fails Refus
   // **Acceptance.** A command isn't refused without a reason.
   claim if (old self).must_accept(command, outlines) { succeeds }
 
-  // There's one move at a time, and an aircraft goes only while the bridge is parked or blocked.
+  // There's one move and one flight at a time, and an aircraft goes only while the bridge is parked
+  // or blocked.
   claim if succeeds and command is :dock(_) | :park | :nudge(_) { (old self).is_free_to_move() }
-  claim if succeeds and command is :select(_, _) | :depart {
+  claim if succeeds and command is :select(_, _) | :depart | :open_flight(_) | :finish_flight {
     (old self).must_accept(command, outlines)
   }
 
   // A blocked gate refuses every move, ahead of any other reason.
   claim if old @is_blocked and command is :dock(_) | :park | :nudge(_) { fails :blocked }
+
+  // So does a flight that has begun, and any open flight refuses a departure.
+  claim if old @stage is :begun(_) and command is :dock(_) | :park | :nudge(_) { fails :in_use }
+  claim if old @stage is :waiting(_) | :begun(_) and command is :depart { fails :flight_open }
+
+  // Nothing but a `finish` lets the bridge go once there may be people in it.
+  claim if old @stage is :begun(_) and command is not :finish_flight { @stage == old @stage }
+
+  // A flight is open until its `finish`. A boarding that had begun is then closed, until the next
+  // flight opens or the aircraft departs.
+  claim if succeeds {
+    match command {
+      :open_flight(opened) => @stage == Stage.waiting(opened).advanced(@is_walkable())
+      :finish_flight => if old @stage is :begun(finished) and finished.direction is :boarding {
+        @stage == :closed(finished.name)
+      } else {
+        @stage is :idle
+      }
+      :depart => @stage is :idle
+      else => @stage == (old @stage).advanced(@is_walkable())
+    }
+  }
 
   // Only time moves the bridge.
   claim @pose == old @pose
@@ -347,15 +392,15 @@ spec fn Bridge.must_accept(self, command: Command, outlines: [Outline]) -> Bool 
     :depart => @aircraft is not none
       and (@is_parked() or @is_blocked)
       and @open_doors.is_empty()
-      and not @stage.is_open()
+      and @stage is :idle | :closed(_)
     :dock(name) => @can_dock(name)
     :park => @can_park()
     :nudge(nudge) => @can_nudge(nudge)
     :stop => true
     :open_door(door) | :close_door(door) => has_door(@aircraft, door)
     :set_load(_) => @aircraft is not none
-    :open_flight(_) => @aircraft is not none and not @stage.is_open()
-    :finish_flight => @stage.is_open()
+    :open_flight(_) => @aircraft is not none and @stage is :idle | :closed(_)
+    :finish_flight => @stage is :waiting(_) | :begun(_)
   }
 }
 
@@ -378,7 +423,10 @@ spec fn Bridge.can_nudge(self, nudge: Nudge) -> Bool {
 }
 
 spec fn Bridge.is_free_to_move(self) -> Bool {
-  not @is_blocked and @open_doors.is_empty() and @motion is not :moving(_)
+  not @is_blocked
+    and @open_doors.is_empty()
+    and @motion is not :moving(_)
+    and @stage is not :begun(_)
 }
 
 spec fn Bridge.is_heading(self, purpose: Purpose, goal: Pose) -> Bool {
@@ -509,6 +557,9 @@ pub fn Bridge.tick(edit self) {
   // The other rules go by what callers have said of the aircraft, so time leaves that alone.
   claim identical(@aircraft, old @aircraft)
   claim identical(@open_doors, old @open_doors) and @load == old @load
+
+  // Time may begin a flight, and never ends one.
+  claim @stage == (old @stage).advanced(@is_walkable())
 
   // A resting bridge stays still.
   claim if old @motion is :resting { identical(self, old self) }

@@ -10,3 +10,8 @@ pub data Flight { name: Name, direction: Direction }
 pub type Stage = idle | waiting(Flight) | begun(Flight) | closed(Name)
 
 pub fn Stage.is_open(self) -> Bool { self is :waiting(_) | :begun(_) }
+
+// A flight begins at the first moment that the way is open.
+pub spec fn Stage.advanced(self, is_way_open: Bool) -> Stage {
+  if self is :waiting(flight) and is_way_open { :begun(flight) } else { self }
+}
