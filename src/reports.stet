@@ -80,7 +80,8 @@ spec fn is_due(report: Report, before: Bridge, after: Bridge) -> Bool {
       not before.is_held_by(hazard) and after.is_held_by(hazard) and docking == after.dockings
     :undocked(docking) =>
       before.motion is :docked(_) and after.motion is not :docked(_) and docking == before.dockings
-    :notice(shown) => shown == notice.shown(after) and notice.is_change(notice.shown(before), shown)
+    :notice(shown) =>
+      shown == notice.shown(after) and shown.without_eta() != notice.shown(before).without_eta()
   }
 }
 
@@ -136,10 +137,33 @@ pub fn Reporter.tick(edit self) -> List<Report> {
 
 // A change of the notice comes after that change's other reports.
 fn between(before: Bridge, after: Bridge) -> List<Report> {
-  var news = bridge_news(before, after)
+  proved require can_follow(before, after)
+  claim is_truthful(result, before, after)
+  claim is_exact(result, before, after)
+  claim every docking: Int {
+    spec has_become_ready = before.last_ready < docking and docking == after.last_ready
+    ready_count(result, docking) == if has_become_ready { 1 } else { 0 }
+  }
+
+  bridge_news(before, after) + notice_news(before, after)
+}
+
+// What the reports rely on, of any one command or tick.
+spec fn can_follow(before: Bridge, after: Bridge) -> Bool {
+  has_docked = after.motion is :docked(_) and before.motion is not :docked(_)
+  after.dockings == before.dockings + (if has_docked { 1 } else { 0 })
+    and after.last_ready == if is_safe(after) { after.dockings } else { before.last_ready }
+}
+
+fn notice_news(before: Bridge, after: Bridge) -> List<Report> {
+  claim result.all(report => report is :notice(_))
+  claim every report: Report {
+    result.count(each => each == report)
+      == if report is :notice(_) and is_due(report, before, after) { 1 } else { 0 }
+  }
+
   shown = notice.shown(after)
-  if notice.is_change(notice.shown(before), shown) { news.push(:notice(shown)) }
-  news
+  if notice.is_change(notice.shown(before), shown) { [:notice(shown)] } else { [] }
 }
 
 // A bridge is reported undocked before it's reported moving, and docked before it's reported ready.
