@@ -3,7 +3,7 @@
 A TCP server that plays the boarding bridge at one gate, so that boarding notices can follow it.
 Callers say which aircraft has arrived and where it stopped, and then dock the bridge or nudge it by
 hand. It plans a way around the wings and engines, slows near the fuselage, follows the sill as the
-cabin empties, and reports when passengers may cross.
+cabin empties, reports when passengers may cross, and keeps the notice that the gate's screens show.
 
     stet build
     tmp/main --listen 127.0.0.1:9000 --fleet fleet.json --speed 10
@@ -61,8 +61,10 @@ changed. A move is answered when it starts. src/refusal.stet lists why a command
 | Request | |
 |-|-|
 | `fleet` | Lists the aircraft and their doors |
-| `status` | Gives the bridge's state as `name=value` fields. `cross=yes` means that passengers may cross |
+| `status` | Gives the bridge's state as `name=value` fields. `cross=yes` means that passengers may cross. It ends with the notice, unless that's `show=none` |
+| `notice` | Gives the notice |
 | `watch` | Gives the status, and from then on sends every event to this connection |
+| `watch notices` | Gives the notice, and from then on sends only `notice` events. A connection's latest `watch` of either kind is the one that counts |
 | `select AIRCRAFT X Y SKEW` | An aircraft has stopped with its nose at X, Y, and its tail turned by SKEW. This ends any move |
 | `dock DOOR` | Drives to a door, and then follows its sill |
 | `nudge swing\|reach\|height AMOUNT` | Moves one axis by that much, which may be negative |
@@ -70,7 +72,9 @@ changed. A move is answered when it starts. src/refusal.stet lists why a command
 | `stop` | Ends the current move |
 | `door open\|closed [DOOR]` | Says what one of the aircraft's doors has done |
 | `load PERCENT` | Says how full the cabin is, which moves the sill |
-| `depart` | The aircraft has left. Its doors must be closed, and the bridge parked or the gate blocked |
+| `deplane FLIGHT`, `board FLIGHT` | Opens a flight on the aircraft at the gate, wherever the bridge is. One may be open at a time |
+| `finish` | The tunnel is empty. This ends the flight, whatever the doors are doing |
+| `depart` | The aircraft has left. No flight may be open, its doors must be closed, and the bridge parked or the gate blocked |
 
 **Docking.** A bridge is lined up if it's at exactly the door's swing, at or short of its reach, and at
 most 100 from the sill. It then levels its floor where it stands, and goes straight in. Any other
@@ -86,8 +90,27 @@ stop leaves the retracted bridge no room to swing, or the bridge stands closer t
 go, the reply is `ok blocked`. Until it departs, `status` has `blocked=yes`, and every `dock`, `nudge`
 and `park` gets `error blocked`, ahead of any other reason.
 
+**Flights.** The way is open when `status` has `cross=yes`, and the door that the bridge is docked at
+is open by name. A flight has begun once the way has been open at any moment since it was opened. From
+then until its `finish`, every `dock`, `nudge` and `park` gets `error in_use`, and the floor still
+follows the sill. While a flight is open, `depart` gets `error flight_open`. Both come ahead of any
+other reason.
+
+| Notice | |
+|-|-|
+| `show=deplaning flight=F`, `show=boarding flight=F` | A flight is open, and so is the way |
+| `show=wait flight=F for=deplaning\|boarding why=W` | A flight is open, and hasn't begun |
+| `show=paused`, with the same fields | It has begun, but the way isn't open |
+| `show=closed flight=F` | A boarding that had begun is finished. This lasts until the next flight opens or the aircraft departs |
+| `show=none` | Any other time |
+
+W is the first that applies of `blocked`, `approaching`, `bridge` (it isn't docked), `slope` or `step`,
+and `door`. `approaching` is followed by `eta=S`, the seconds until it docks, rounded up. Those are the
+bridge's own seconds, whatever the `--speed`.
+
 | Event | |
 |-|-|
+| `notice` | The notice has changed to this one. It comes after that change's other events, and the `eta` counting down isn't a change |
 | `ready` | Passengers may cross, for the first time in this docking |
 | `hold`, `resume` | They may not, because of the `slope` or a `step` to the sill, and then they may again |
 | `undocked` | They may not, because the bridge is leaving the door |
@@ -99,11 +122,13 @@ and `park` gets `error blocked`, ahead of any other reason.
 
 ## What's proved
 These hold for any outlines, and any sequence of commands and ticks. Most of the claims are in
-src/bridge.stet and src/reports.stet, and `stet prove --list-claims` lists them.
+src/bridge.stet, src/notice.stet and src/reports.stet, and `stet prove --list-claims` lists them.
 
 **Keeping safe**
 - From when any door is reported open until that same door is reported closed, the bridge doesn't
   retract, extend, swing or undock.
+- Nor does it from when a notice first shows a flight as boarding or deplaning, until its `finish`.
+  Each move is then refused as `in_use`.
 - The bridge only ever moves to or from a pose that has passed the clearance check, which holds its
   measured distance from the fuselage and from each wing and engine to the limits. That check is made
   at run time: when an aircraft arrives, and on every tick of a route, before the move starts.
@@ -124,12 +149,15 @@ src/bridge.stet and src/reports.stet, and `stet prove --list-claims` lists them.
 - If the bridge is lined up, a `dock` never retracts or swings it, and extends it only once its floor
   is at the height that the sill had when the `dock` was given.
 - A `dock` is refused if the bridge is already docked at that door.
-- With no door open, no block and no move under way, a move within the bridge's travel is accepted if
-  its way passes the clearance check. For `dock` and `park`, it's enough that retracting fully, swinging
-  and extending would. A `dock` also needs an acceptable slope, and a door that it isn't docked at.
+- With no door open, no block, no flight that has begun and no move under way, a move within the
+  bridge's travel is accepted if its way passes the clearance check. For `dock` and `park`, it's enough
+  that retracting fully, swinging and extending would. A `dock` also needs an acceptable slope, and a
+  door that it isn't docked at.
 - `stop` is always accepted. Whenever there's an aircraft, so are `load` and a `door` that names one of
   its doors, or none. An empty gate accepts a `select` of any aircraft in the fleet. An aircraft may
-  `depart` exactly when no door is open, and the bridge is parked or the gate is blocked.
+  `depart` exactly when no flight or door is open, and the bridge is parked or the gate is blocked.
+- A flight may open exactly when there's an aircraft and no open flight, and `finish` is accepted
+  exactly when a flight is open. Neither moves or stops the bridge, and nothing else ends a flight.
 - A refused command changes nothing.
 
 **Reporting**
@@ -142,6 +170,13 @@ src/bridge.stet and src/reports.stet, and `stet prove --list-claims` lists them.
   sill and isn't yet too steep, and otherwise `slope`.
 - Each change gives every report that's due, once, and no other.
 
+**The notice**
+- It shows a flight as boarding or deplaning exactly while that flight is open, it's safe to cross, and
+  the bridge's own door is open by name.
+- Otherwise it's the one in the table of notices, with the right flight and the first reason that
+  applies. An `eta` is the ticks that are left until the bridge docks, at ten a second, rounded up.
+- Each command or tick that changes it gives one report, with the new notice. No other gives any.
+
 ## What's only tested
 The proofs stop at these.
 - **The geometry,** which is in floating point: where an outline's shapes and berths lie, the
@@ -151,10 +186,12 @@ The proofs stop at these.
   src/plain.tests, on random outlines with up to 8 engines a side, which stand on either side of the
   bridge and face any way.
 - **Smaller things about a move:** that it goes as fast as it may, that the sill moves evenly with the
-  load, which reason a refusal gives at a gate that isn't blocked, how far an approach that isn't
-  lined up backs out, and when the bridge is called `nudging`, `parking` or `stopped`.
+  load, which reason a refusal gives when it needn't be `blocked`, `in_use` or a `depart`'s
+  `flight_open`, how far an approach that isn't lined up backs out, and when the bridge is called
+  `nudging`, `parking` or `stopped`.
 - **The clock:** that ticks come ten a second, and so the bridge's speed in real time.
 - **Everything on a connection:** the text of requests, replies and events, the events' order and
-  their delivery to watchers, callers that act at once, and the limits on lines and on silence.
+  their delivery to watchers, callers that act at once, and the limits on lines and on silence. So it's
+  only tested that a watcher gets each notice once and in order, even as it switches what it watches.
 - **Starting up:** the options and the fleet file.
 - **That nothing panics.** The claims are about calls that return.
