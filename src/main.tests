@@ -1159,6 +1159,7 @@ test "a watcher that keeps switching amid changes gets each notice once" with sc
 }
 
 test "a screen outlasts a silent hour, and more of the other events than are kept" with scenarios {
+  set_time_limit(120s)
   with_server(() => {
     order([select_a320])
     _ = ask("screen", "watch notices")
@@ -1170,6 +1171,7 @@ test "a screen outlasts a silent hour, and more of the other events than are kep
 }
 
 test "a screen that stops reading is told when it has missed notices" with scenarios {
+  set_time_limit(120s)
   with_server(() => {
     order([select_a320])
     _ = ask("slow", "watch notices")
