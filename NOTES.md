@@ -1,7 +1,9 @@
 # Notes
 
 ## Open questions
-None.
+- Should `autopark` still wait for `finish`? It's asked to park once the bridge's own door is shut, but
+  rules 2 and 12 forbid that while another door is open, or a flight that has begun isn't finished. So
+  the order waits for those too, and an agent who leaves before `finish` still holds up the pushback.
 
 ## What must always hold
 1. The bridge never moves into, or within, the clearance of an aircraft that it's been told is at the
@@ -24,6 +26,9 @@ None.
     the door that the bridge is docked at is open by name.
 12. Once the notice has invited passengers across, the bridge never retracts, extends, swings or
     undocks until that flight is finished, even with every door closed.
+13. An `autopark` order is never forgotten. It stands until the bridge leaves the door, or an
+    `autopark off` or a `stop` withdraws it. The bridge parks as soon as rules 1, 2 and 12 let it.
+14. The bridge never leaves a door by itself unless an order from that same docking still stands.
 
 ## Other rules
 - If crossing becomes unsafe after a docking's one `ready`, the bridge reports `hold` and then `resume`.
@@ -34,7 +39,7 @@ None.
 - There's no sign-in, so anyone who can connect may command the bridge.
 - There's no heartbeat. A watcher learns that the server has gone only by its connection closing.
 - Nothing is saved. After a restart the bridge is parked, even if a door was open, the gate is empty,
-  no flight is open, and dockings count from 1.
+  no flight is open, no `autopark` order stands, and dockings count from 1.
 - The bridge's size, speeds, clearance and slope are the figures in README.md.
 - An aircraft arrives full, with its doors closed. To correct its stop, have it depart and select it
   again. A name that isn't in the fleet is refused, and the gate still counts as empty.
@@ -49,6 +54,8 @@ None.
   is nudging the bridge up to a door. Any move from a door ends the docking.
 - `park` when parked, and a nudge of 0, do nothing. They're accepted whenever the bridge may move.
 - A flight belongs to the gate. Any caller may finish it, and it stays open if its caller disconnects.
+- An `autopark` order doesn't wait for a flight that hasn't begun, or for the floor to level. Any caller
+  may withdraw it. It's used up at `undocked`, even if a `door open` stops the park before it has moved.
 - An event's `eta` is the one from when the notice changed, however late a watcher reads it. A bridge
   that's approaching never has an `eta` below 1.
 - Events aren't replayed, so a watcher that reconnects goes by the status that `watch` gives it. One
