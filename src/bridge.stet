@@ -26,6 +26,8 @@ pub type Command =
   | set_load(Load)
   | open_flight(Flight)
   | finish_flight
+  | autopark_on
+  | autopark_off
 
 pub type Purpose = nudge | park | dock(Berth)
 
@@ -67,6 +69,8 @@ pub type Bridge {
   pub readonly open_doors: Set<DoorId> = Set(),
   pub readonly load: Load = 100,
   pub readonly stage: Stage = :idle,
+  // An `autopark on` from this docking still stands. Any move from the door uses it up.
+  pub readonly has_park_order: Bool = false,
   // How many times the bridge has reached a door, which is the latest docking's number.
   pub readonly dockings: Int = 0,
   // The latest docking at which crossing has been safe, or 0.
@@ -334,6 +338,7 @@ pub fn Bridge.obey(edit self, command: Command, outlines: [Outline]) fails Refus
         == if old @motion is :moving(_) { :resting } else { old @motion }
       :depart | :close_door(_) | :set_load(_) | :open_flight(_) | :finish_flight =>
         @motion == old @motion
+      :autopark_on | :autopark_off => @motion == old @motion
     }
   }
 
@@ -357,7 +362,10 @@ pub fn Bridge.obey(edit self, command: Command, outlines: [Outline]) fails Refus
     :dock(name) => @dock(name)
     :park => @park()
     :nudge(nudge) => @nudge(nudge)
-    :stop => @stop()
+    :stop => {
+      @stop()
+      @has_park_order = false
+    }
     :open_door(door) => {
       // The door is the crew's to open, so this is never refused for where the bridge is.
       @check_has_door(door)
@@ -379,6 +387,11 @@ pub fn Bridge.obey(edit self, command: Command, outlines: [Outline]) fails Refus
       @stage = :waiting(opened)
     }
     :finish_flight => @finish_flight()
+    :autopark_on => {
+      if @motion is not :docked(_) { fail Refusal.not_docked }
+      @has_park_order = true
+    }
+    :autopark_off => @has_park_order = false
   }
 
   if @stage is :waiting(waiting) and is_way_open(@motion, @pose, @load, @open_doors) {
@@ -396,11 +409,12 @@ spec fn Bridge.must_accept(self, command: Command, outlines: [Outline]) -> Bool 
     :dock(name) => @can_dock(name)
     :park => @can_park()
     :nudge(nudge) => @can_nudge(nudge)
-    :stop => true
+    :stop | :autopark_off => true
     :open_door(door) | :close_door(door) => has_door(@aircraft, door)
     :set_load(_) => @aircraft is not none
     :open_flight(_) => @aircraft is not none and @stage is :idle | :closed(_)
     :finish_flight => @stage is :waiting(_) | :begun(_)
+    :autopark_on => @motion is :docked(_)
   }
 }
 
@@ -479,6 +493,7 @@ fn Bridge.dock(edit self, name: Name) {
   poses = route.through(@aircraft, @pose, planner.waypoints_to_door(@aircraft, @pose, goal))
   if not goal.has_acceptable_slope() { fail Refusal.too_steep }
   @motion = :moving(Move { purpose: :dock(berth), poses: Frozen.of(poses) })
+  @has_park_order = false
 }
 
 fn Bridge.park(edit self) {
@@ -488,6 +503,7 @@ fn Bridge.park(edit self) {
   if @is_parked() { return }
   poses = route.through(@aircraft, @pose, planner.waypoints(@aircraft, @pose, pose.parked))
   @motion = :moving(Move { purpose: :park, poses: Frozen.of(poses) })
+  @has_park_order = false
 }
 
 fn Bridge.nudge(edit self, nudge: Nudge) {
@@ -502,6 +518,7 @@ fn Bridge.nudge(edit self, nudge: Nudge) {
 
   poses = route.through(@aircraft, @pose, [goal])
   @motion = :moving(Move { purpose: :nudge, poses: Frozen.of(poses) })
+  @has_park_order = false
 }
 
 // A docked bridge stays docked, and goes on following the sill.

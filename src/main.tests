@@ -1183,3 +1183,68 @@ test "a screen that stops reading is told when it has missed notices" with scena
     expect pair.repeat(7000).starts_with(events)
   })
 }
+
+// ## The order to park
+
+fn shows_order() -> Bool { ask("status", "status").contains("autopark") }
+
+test "an order is refused unless the bridge is docked, with no event" with scenarios {
+  with_server(() => {
+    _ = ask("a", "watch")
+    expect ask("a", "autopark on") == "error not_docked: the bridge isn't docked"
+    expect ask("a", "autopark off") == "ok"
+    for line in ["autopark", "autopark yes", "autopark on L1"] {
+      expect ask("a", line) == "error usage: autopark on|off"
+    }
+
+    for (line, event) in [
+      (select_a320, "selected aircraft=A320"),
+      ("dock L1", "approaching at=L1"),
+    ] {
+      expect ask("a", line) == "ok\nevent {event}"
+      expect ask("a", "autopark on") == "error not_docked: the bridge isn't docked"
+    }
+
+    wait(120s)
+    expect status("bridge") == "docked" and not shows_order()
+  })
+}
+
+test "a blocked gate gives the same answers about an order" with scenarios {
+  with_server(() => {
+    expect ask("a", "select A320 10000 9000 0") == "ok blocked"
+    expect verdict("a", "autopark on") == "error not_docked"
+    order(["autopark off"])
+  })
+}
+
+test "an order that's withdrawn leaves the bridge docked, however often it was given"
+    with scenarios {
+  with_server(() => {
+    carry_out([select_a320, "dock L1", "door open L1"])
+    _ = ask("board", "watch")
+    for _ in 0..each(1, 2) { order(["autopark on"]) }
+    expect ask("a", "status").ends_with(" sill=3380 autopark=yes")
+
+    withdrawal = each("autopark off", "stop")
+    for _ in 0..2 {
+      expect ask("a", withdrawal) == "ok"
+      expect not shows_order()
+    }
+
+    expect_events("door closed L1", ["door closed at=L1"])
+    expect status("bridge") == "docked"
+  })
+}
+
+test "an order outlasts other commands, whether they're accepted or refused" with scenarios {
+  with_server(() => {
+    carry_out([select_a320, "dock L1", "door open L1", "autopark on"])
+    order(["door open L1", "door open", "door closed", "load 50", "deplane BA431", "finish"])
+    for line in ["park", "nudge reach 0", "dock L1", "dock L4", "depart", select_a320] {
+      expect ask("a", line).starts_with("error")
+    }
+
+    expect status("autopark") == "yes"
+  })
+}

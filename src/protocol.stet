@@ -25,6 +25,7 @@ table Verb | form: Str {
   depart   | "depart"
   dock     | "dock DOOR"
   park     | "park"
+  autopark | "autopark on|off"
   nudge    | "nudge swing|reach|height AMOUNT"
   stop     | "stop"
   door     | "door open|closed [DOOR]"
@@ -57,6 +58,8 @@ fn parse_command(words: [Str]) -> Command? {
     ["depart"] => :depart
     ["dock", door] => :dock(try Name.of(door))
     ["park"] => :park
+    ["autopark", "on"] => :autopark_on
+    ["autopark", "off"] => :autopark_off
     ["nudge", "swing", amount] => :nudge(:swing(try Degrees.read(amount)))
     ["nudge", "reach", amount] => :nudge(:reach(try amount.to_int()))
     ["nudge", "height", amount] => :nudge(:height(try amount.to_int()))
@@ -104,6 +107,7 @@ pub fn describe_status(bridge: Bridge) -> Text {
 
   if bridge.motion is :docked(berth) { fields.push("sill={berth.door.sill(bridge.load)}") }
   if bridge.is_blocked { fields.push("blocked=yes") }
+  if bridge.has_park_order { fields.push("autopark=yes") }
   shown = notice.shown(bridge)
   if shown is not :blank { fields.push(describe_notice(shown)) }
   fields.join(" ")

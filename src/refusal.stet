@@ -11,6 +11,7 @@ pub table Refusal  | message: Str {
   in_use           | "there may be people in the tunnel"
   blocked          | "the aircraft stopped too close for the bridge to move"
   not_parked       | "the bridge isn't parked"
+  not_docked       | "the bridge isn't docked"
   busy             | "the bridge is moving"
   door_open        | "the aircraft's door is open"
   already_docked   | "the bridge is already at that door"
