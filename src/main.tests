@@ -833,7 +833,7 @@ test "a refused request about a flight gives no event, and keeps the connection"
 fn carry_out(lines: [Str]) {
   for line in lines {
     order([line])
-    wait(if line.cut(' ').0 is "dock" | "nudge" | "park" { 120s } else { 6s })
+    wait(if status("bridge") is "approaching" | "nudging" | "parking" { 120s } else { 6s })
   }
 }
 
@@ -1246,5 +1246,129 @@ test "an order outlasts other commands, whether they're accepted or refused" wit
     }
 
     expect status("autopark") == "yes"
+  })
+}
+
+const park_events: List<Str> = ["undocked docking=1", "parking", "parked"]
+
+test "at the end of boarding, shutting the door sets the bridge off at once" with scenarios {
+  with_server(() => {
+    carry_out([select_a320, "dock L1", "door open L1", "board BA432", "finish"])
+    _ = ask("board", "watch")
+    expect_events("autopark on", [])
+    expect status("bridge") == "docked"
+    expect ask("a", "status").ends_with(" autopark=yes show=closed flight=BA432")
+
+    replies = ask("a", "door closed L1\nstatus")
+    expect replies.starts_with("ok\nok bridge=parking") and not replies.contains("autopark")
+    wait(120s)
+    expect heard("board") == (["door closed at=L1"] + park_events).map(event => "event {event}")
+    order(["depart"])
+  })
+}
+
+test "an order that's left early outlasts its caller, and the boarding goes on" with scenarios {
+  with_server(() => {
+    carry_out([select_a320, "dock L1", "door open L1", "board BA432"])
+    _ = ask("board", "watch")
+    expect ask("agent", "autopark on\nautopark on") == "ok\nok"
+    close("agent")
+    expect heard("board").is_empty()
+    expect_shown("boarding flight=BA432")
+    carry_out(["load 0"])
+    expect [status("height"), status("autopark")] == ["3480", "yes"]
+
+    _ = heard("board")
+    expect_events("finish", ["notice show=closed flight=BA432"])
+    expect_events("door closed L1", ["door closed at=L1"] + park_events)
+  })
+}
+
+test "an order at a door that's already shut parks the bridge, and is used up" with scenarios {
+  with_server(() => {
+    carry_out([select_a320, "dock L1"])
+    _ = ask("board", "watch")
+    expect_events("autopark on", park_events)
+    carry_out(["dock L1", "door open L1"])
+    _ = heard("board")
+    expect_events("door closed L1", ["door closed at=L1"])
+    expect status("bridge") == "docked"
+  })
+}
+
+test "a bridge that's stopped as it parks itself doesn't start again" with scenarios {
+  with_server(() => {
+    carry_out([select_a320, "dock L1"])
+    order(["autopark on", "autopark off"])
+    expect ask("board", "watch").starts_with("ok bridge=parking")
+    expect verdict("a", "autopark on") == "error not_docked"
+    if each(true, false) {
+      expect_events("stop", ["stopped"])
+    } else {
+      expect_events("door open L1", ["door open at=L1", "stopped"])
+      expect_events("door closed L1", ["door closed at=L1"])
+    }
+
+    stopped = ask("a", "status")
+    wait(60s)
+    expect ask("a", "status") == stopped and heard("board").is_empty()
+    expect verdict("a", "autopark on") == "error not_docked"
+    expect_events("park", ["parking", "parked"])
+  })
+}
+
+test "an order waits until every door is shut" with scenarios {
+  with_server(() => {
+    (door, event) = each(("L4", "door closed at=L4"), ("", "door closed"))
+    carry_out([select_a320, "dock L1", "door open L1", "door open {door}", "autopark on"])
+    _ = ask("board", "watch")
+    expect_events("door closed L1", ["door closed at=L1"])
+    expect [status("bridge"), status("autopark")] == ["docked", "yes"]
+    expect_events("door closed {door}", [event] + park_events)
+  })
+}
+
+test "an order waits for the finish of a flight that has begun, and parks after its notice"
+    with scenarios {
+  with_server(() => {
+    (opening, shown) = each(("board BA432", "closed flight=BA432"), ("deplane BA431", "none"))
+    carry_out([select_a320, "dock L1", "door open L1", opening])
+    carry_out(each(["autopark on", "door closed L1"], ["door closed L1", "autopark on"]))
+    expect [status("bridge"), status("autopark"), status("show")] == ["docked", "yes", "paused"]
+
+    _ = ask("board", "watch")
+    notice = "notice show={shown}"
+    expect_events("finish", [notice[..]] + park_events)
+  })
+}
+
+test "an order doesn't wait for a flight that hasn't begun, and does just what a park does"
+    with scenarios {
+  with_server(() => {
+    carry_out([select_a320, "dock L1", "board BA432"])
+    _ = ask("a", "watch")
+    expect ask("a", each("park", "autopark on")).lines() == [
+      "ok",
+      "event undocked docking=1",
+      "event parking",
+      "event notice show=wait flight=BA432 for=boarding why=bridge",
+    ]
+
+    // It creeps away from the fuselage at 100 a second. Reading replies takes the other 200 ms.
+    wait(30s - 200ms)
+    expect status("reach") == "{24_689 - 3000}"
+  })
+}
+
+test "when callers leave an order, finish and shut the door at once, the bridge parks once"
+    with scenarios {
+  with_server(() => {
+    carry_out([select_a320, "dock L1", "door open L1", "board BA432"])
+    _ = ask("board", "watch")
+    lines = ["autopark on", "finish", "door closed L1"]
+    replies = simulate(only: [], () => tasks.map_index(3, i => ask("{i}", lines[i])))
+    expect replies == ["ok", "ok", "ok"]
+    expect heard("board").filter(line => not line.starts_with("event notice"))
+      == ["event door closed at=L1", "event undocked docking=1", "event parking"]
   })
 }

@@ -102,8 +102,19 @@ fn ticked(take bridge: Bridge) -> Bridge {
 
 pub fn Reporter.new() -> Reporter { Reporter { bridge: Bridge.new() } }
 
-pub fn Reporter.obey(edit self, command: Command, outlines: [Outline]) -> List<Report>
+// Obeys a command, and then any order to park. The park is a change of its own, so its reports come
+// after all of the command's.
+pub fn Reporter.handle(edit self, command: Command, outlines: [Outline]) -> List<Report>
     fails Refusal {
+  reports = @obey(command, outlines)
+  if not @bridge.has_park_order { return reports }
+
+  // Whatever would refuse a caller's `park` leaves the order standing, for the next command to try.
+  park_reports = @obey(:park, outlines) catch _ { return reports }
+  reports + park_reports
+}
+
+fn Reporter.obey(edit self, command: Command, outlines: [Outline]) -> List<Report> fails Refusal {
   claim if succeeds { @history == old @history + result }
   claim if succeeds { is_truthful(result, old @bridge, @bridge) }
   claim if succeeds { is_exact(result, old @bridge, @bridge) }

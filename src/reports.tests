@@ -2,7 +2,7 @@ import ./aircraft { Stop }
 import ./samples
 
 fn Reporter.order(edit self, command: Command) -> List<Report> {
-  @obey(command, [samples.outline("E175")]) catch refusal { panic("{refusal.name}") }
+  @handle(command, [samples.outline("E175")]) catch refusal { panic("{refusal.name}") }
 }
 
 // Long enough for any move here, and for the floor to settle.
@@ -83,4 +83,13 @@ test "an approach that's cut short is not a docking" {
   door = each(DoorId.unnamed, DoorId.named("L1"))
   expect reporter.order(:open_door(door)) == [:door(door, true), :activity(:stopped)]
   expect reporter.settle().is_empty() and reporter.bridge.dockings == 0
+}
+
+test "an order to park doesn't wait for the floor to level" {
+  var reporter = with_low_sill(0)
+  _ = reporter.order(:dock("L1"))
+  _ = reporter.settle()
+  expect reporter.order(:set_load(100)) == [:hold(1, :step)]
+  expect reporter.order(:autopark_on) == [:undocked(1), :activity(:parking)]
+  expect reporter.settle() == [:activity(:parked)]
 }
