@@ -107,6 +107,8 @@ fn main() {
     ("board {longest_flight}\ndock L0\n", "ready"),
     ("{every_door("open")}door open\nload 0\n", "resume"),
     ("{every_door("closed")}door closed\nfinish\npark\n", "parked"),
+    ("dock L15\n", "ready"),
+    ("{every_door("open")}autopark on\n{every_door("closed")}", "parked"),
     ("depart\n", "departed"),
   ] {
     operator.send(lines)
@@ -117,7 +119,8 @@ fn main() {
     + "approaching slowing docked ready undocked nudging stopped "
     + "notice approaching notice slowing docked ready notice "
     + "door notice {"door ".repeat(16)}hold notice resume notice "
-    + "door notice {"door ".repeat(16)}notice undocked parking parked departed"
+    + "door notice {"door ".repeat(16)}notice undocked parking parked "
+    + "approaching slowing docked ready {"door ".repeat(32)}undocked parking parked departed"
   if heard.join(" ") != expected { panic("wrong events: {heard}") }
   for edit watcher in watchers {
     blocked_visit = events_until(edit watcher, "departed")
