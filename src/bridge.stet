@@ -140,6 +140,9 @@ pub type Bridge {
     }
   }
 
+  // **Order to park.** None outlasts its docking.
+  claim if @has_park_order { @motion is :docked(_) }
+
   // **Speed.** The bridge never jumps, and it creeps near the fuselage.
   claim every method { route.is_paced(@aircraft, old @pose, @pose) }
 
@@ -278,6 +281,16 @@ pub fn Bridge.obey(edit self, command: Command, outlines: [Outline]) fails Refus
       }
       :depart => @stage is :idle
       else => @stage == (old @stage).advanced(@is_walkable())
+    }
+  }
+
+  // An order to park stands from when it's given until it's withdrawn or the bridge leaves the
+  // door.
+  claim if succeeds {
+    @has_park_order == match command {
+      :autopark_on => true
+      :autopark_off | :stop => false
+      else => old @has_park_order and @motion is :docked(_)
     }
   }
 
@@ -428,7 +441,7 @@ spec fn Bridge.can_dock(self, name: Name) -> Bool {
     and planner.has_way(@aircraft, @pose, berth.at_height(door.sill(@load)))
 }
 
-spec fn Bridge.can_park(self) -> Bool {
+pub spec fn Bridge.can_park(self) -> Bool {
   @is_free_to_move() and planner.has_way(@aircraft, @pose, pose.parked)
 }
 
@@ -577,6 +590,10 @@ pub fn Bridge.tick(edit self) {
 
   // Time may begin a flight, and never ends one.
   claim @stage == (old @stage).advanced(@is_walkable())
+
+  // Time never gives or drops an order to park, and never frees a docked bridge to carry one out.
+  claim @has_park_order == old @has_park_order
+  claim if old @motion is :docked(_) and @can_park() { (old self).can_park() }
 
   // A resting bridge stays still.
   claim if old @motion is :resting { identical(self, old self) }

@@ -58,6 +58,13 @@ spec fn is_exact(reports: [Report], before: Bridge, after: Bridge) -> Bool {
   }
 }
 
+// All the reports of one change, followed by all of the next one's.
+spec fn is_exact_in_turn(reports: [Report], before: Bridge, middle: Bridge, after: Bridge) -> Bool {
+  any split in 0..=reports.size {
+    is_exact(reports[..split], before, middle) and is_exact(reports[split..], middle, after)
+  }
+}
+
 spec fn is_due(report: Report, before: Bridge, after: Bridge) -> Bool {
   has_become_safe = is_safe(after) and not is_safe(before)
   match report {
@@ -106,11 +113,45 @@ pub fn Reporter.new() -> Reporter { Reporter { bridge: Bridge.new() } }
 // after all of the command's.
 pub fn Reporter.handle(edit self, command: Command, outlines: [Outline]) -> List<Report>
     fails Refusal {
+  claim if succeeds { @history == old @history + result }
+
+  // **An ordinary park.** An order does and reports just what a `park` after the command would.
+  claim if obeyed(old @bridge, command, outlines) is some(commanded) {
+    if commanded.has_park_order and obeyed(commanded, :park, outlines) is some(parking) {
+      succeeds
+        and identical(@bridge, parking)
+        and is_exact_in_turn(result, old @bridge, commanded, parking)
+    } else {
+      succeeds and identical(@bridge, commanded) and is_exact(result, old @bridge, commanded)
+    }
+  } else {
+    fails and identical(self, old self)
+  }
+
+  spec was_docked = old @bridge.motion is :docked(_)
+  spec is_ordered = was_docked
+    and (command is :autopark_on
+      or (old @bridge.has_park_order and command is not :autopark_off | :stop))
+
+  // **No order is forgotten,** or kept waiting once the bridge can park.
+  claim if is_ordered { @bridge.has_park_order or @bridge.motion is :moving(_) }
+  claim if succeeds and @bridge.has_park_order { not @bridge.can_park() }
+
+  // **No surprise.** The bridge leaves a door only if it's told to, and never while someone may be
+  // in a doorway or the tunnel.
+  claim if was_docked and @bridge.motion is not :docked(_) {
+    (is_ordered or command is :dock(_) | :park | :nudge(_))
+      and @bridge.open_doors.is_empty()
+      and (old @bridge.stage is not :begun(_) or command is :finish_flight)
+  }
+
   reports = @obey(command, outlines)
   if not @bridge.has_park_order { return reports }
 
   // Whatever would refuse a caller's `park` leaves the order standing, for the next command to try.
   park_reports = @obey(:park, outlines) catch _ { return reports }
+  spec both = reports + park_reports
+  prove both[..reports.size] == reports and both[reports.size..] == park_reports
   reports + park_reports
 }
 
