@@ -69,7 +69,8 @@ changed. A move is answered when it starts. src/refusal.stet lists why a command
 | `dock DOOR` | Drives to a door, and then follows its sill |
 | `nudge swing\|reach\|height AMOUNT` | Moves one axis by that much, which may be negative |
 | `park` | Drives back to the parking place |
-| `stop` | Ends the current move |
+| `autopark on\|off` | Leaves an order for a docked bridge to park itself once the door is shut, or withdraws it |
+| `stop` | Ends the current move, and withdraws any order to park |
 | `door open\|closed [DOOR]` | Says what one of the aircraft's doors has done |
 | `load PERCENT` | Says how full the cabin is, which moves the sill |
 | `deplane FLIGHT`, `board FLIGHT` | Opens a flight on the aircraft at the gate, wherever the bridge is. One may be open at a time |
@@ -107,6 +108,13 @@ other reason.
 W is the first that applies of `blocked`, `approaching`, `bridge` (it isn't docked), `slope` or `step`,
 and `door`. `approaching` is followed by `eta=S`, the seconds until it docks, rounded up. Those are the
 bridge's own seconds, whatever the `--speed`.
+
+**The order to park.** `autopark on` gets `error not_docked` unless the bridge is docked. The bridge then
+parks as soon as a `park` would be accepted, which may be at once: every door has to be shut, and a
+flight that has begun has to be finished. It's an ordinary park and a change of its own, so its events
+follow all those of the request that set it off, even a `notice`. The order stands until it's withdrawn
+or the bridge leaves the door, even if its caller disconnects. Meanwhile `status` has `autopark=yes`,
+ahead of any notice. Giving or withdrawing it has no event.
 
 | Event | |
 |-|-|
@@ -157,8 +165,20 @@ src/bridge.stet, src/notice.stet and src/reports.stet, and `stet prove --list-cl
   its doors, or none. An empty gate accepts a `select` of any aircraft in the fleet. An aircraft may
   `depart` exactly when no flight or door is open, and the bridge is parked or the gate is blocked.
 - A flight may open exactly when there's an aircraft and no open flight, and `finish` is accepted
-  exactly when a flight is open. Neither moves or stops the bridge, and nothing else ends a flight.
+  exactly when a flight is open. Nothing else ends a flight. Neither moves or stops the bridge,
+  except by setting off an order to park.
 - A refused command changes nothing.
+
+**The order to park**
+- `autopark on` is accepted exactly when the bridge is docked, and `autopark off` always is.
+- An order stands until the bridge leaves the door, or an `autopark off` or a `stop` withdraws it, and
+  no longer. Nothing but `autopark on` gives one.
+- The bridge leaves a door only for a `dock`, a `nudge`, a `park` or an order from that same docking.
+- The command that leaves an order standing with no door open, and no flight that has begun, also starts
+  the park, provided that retracting fully and swinging would pass the clearance check. That they
+  always would is only tested.
+- That park makes the same move, and gives the same reports, as a `park` sent straight after that
+  command. They come after the command's own.
 
 **Reporting**
 - No docking has two ready reports, and one that's safe to cross has had its one.
@@ -175,7 +195,8 @@ src/bridge.stet, src/notice.stet and src/reports.stet, and `stet prove --list-cl
   the bridge's own door is open by name.
 - Otherwise it's the one in the table of notices, with the right flight and the first reason that
   applies. An `eta` is the ticks that are left until the bridge docks, at ten a second, rounded up.
-- Each command or tick that changes it gives one report, with the new notice. No other gives any.
+- Each command, tick or ordered park that changes it gives one report, with the new notice. No other
+  gives any.
 
 ## What's only tested
 The proofs stop at these.
