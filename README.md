@@ -129,17 +129,22 @@ ahead of any notice. Giving or withdrawing it has no event.
 | `selected`, `departed`, `door open`, `door closed` | A caller has said so. A named door is given as `at=L2` |
 
 ## What's proved
-These hold for any outlines, and any sequence of commands and ticks. Most of the claims are in
-src/bridge.stet, src/notice.stet and src/reports.stet, and `stet prove --list-claims` lists them.
+These hold for any outlines and any commands, in any order, until the server stops. A restart forgets
+the aircraft, its open doors, the flight and any order to park. They go by what callers have reported,
+so they don't protect an aircraft whose `select` was refused, such as one that isn't in the fleet.
+
+A *tick* is a tenth of a second of the bridge's time, a *pose* is its swing, reach and height, and a
+*berth* is where it stands to serve a door. Most of the claims are in src/bridge.stet, src/notice.stet
+and src/reports.stet, and `stet prove --list-claims` lists them.
 
 **Keeping safe**
 - From when any door is reported open until that same door is reported closed, the bridge doesn't
   retract, extend, swing or undock.
 - Nor does it from when a notice first shows a flight as boarding or deplaning, until its `finish`.
-  Each move is then refused as `in_use`.
-- The bridge only ever moves to or from a pose that has passed the clearance check, which holds its
-  measured distance from the fuselage and from each wing and engine to the limits. That check is made
-  at run time: when an aircraft arrives, and on every tick of a route, before the move starts.
+  Each move is then refused as `in_use`. A `door open` that names no door never starts this protection.
+- The bridge only moves between poses that have passed the clearance check, which measures its distance
+  from the fuselage and from each wing and engine. That check is made at run time: when an aircraft
+  arrives, and for every tick of a move before the move starts.
 - The gate is blocked exactly when the bridge's pose fails that check, or the stop is measured to leave
   no room to swing. The bridge then doesn't move at all, and each move is refused as `blocked`.
 - No tick moves the bridge further than its speed allows in a tenth of a second. That speed is the
@@ -174,29 +179,29 @@ src/bridge.stet, src/notice.stet and src/reports.stet, and `stet prove --list-cl
 - An order stands until the bridge leaves the door, or an `autopark off` or a `stop` withdraws it, and
   no longer. Nothing but `autopark on` gives one.
 - The bridge leaves a door only for a `dock`, a `nudge`, a `park` or an order from that same docking.
-- The command that leaves an order standing with no door open, and no flight that has begun, also starts
-  the park, provided that retracting fully and swinging would pass the clearance check. That they
-  always would is only tested.
-- That park makes the same move, and gives the same reports, as a `park` sent straight after that
-  command. They come after the command's own.
+- With an order standing, the bridge starts to park as soon as every door is shut and any flight that
+  has begun is finished, provided that it's clear to retract fully and swing. That it always is clear
+  is only tested.
+- That park makes the same move, and gives the same reports, as a `park` sent straight after the
+  command that set it off. Its reports come after that command's.
 
 **Reporting**
 - No docking has two ready reports, and one that's safe to cross has had its one.
-- `ready` or `resume` is reported exactly when crossing becomes safe: the bridge is at its berth, level
-  with the sill, and not too steep. `hold` or `undocked` is reported whenever it stops being safe.
+- `ready` or `resume` is reported exactly when crossing becomes safe: the bridge is docked, within 25
+  of the sill, and not too steep. `hold` or `undocked` is reported whenever it stops being safe.
 - Once passengers may cross, only a command can end that. The bridge's own leveling never does.
-- All four carry their docking's number. `ready` gives the bridge's real pose, and `hold` gives the
-  true reason, and comes again if the reason changes. It's `step` if the floor is over 25 from the
-  sill and isn't yet too steep, and otherwise `slope`.
-- Each change gives every report that's due, once, and no other.
+- `ready`, `resume`, `hold` and `undocked` carry their docking's number, and `ready` gives the bridge's
+  real pose.
+- `hold` gives the true reason, and comes again if the reason changes. It's `step` if the floor is over
+  25 from the sill and isn't yet too steep, and otherwise `slope`.
+- Each change gives the reports that the table of events calls for, once each, and no others.
 
 **The notice**
 - It shows a flight as boarding or deplaning exactly while that flight is open, it's safe to cross, and
   the bridge's own door is open by name.
 - Otherwise it's the one in the table of notices, with the right flight and the first reason that
   applies. An `eta` is the ticks that are left until the bridge docks, at ten a second, rounded up.
-- Each command, tick or ordered park that changes it gives one report, with the new notice. No other
-  gives any.
+- Each change of the notice is reported once, with the new notice, and it's reported at no other time.
 
 ## What's only tested
 The proofs stop at these.
