@@ -47,3 +47,58 @@ server. 1 to 5 begin with `select A320 15000 18000 0` and `dock L1`.
 - Three callers sending `autopark on`, `finish` and `door closed L1` at once, 30 times. 800 screens.
   600,000 commands without a pause, with one watcher reading and one stalled.
 - Fleet files that are empty, cut short or doubled, or have missing, repeated or misspelled keys.
+
+## 2027-01-08, at bdb067a
+A second look at the same code, where the first review didn't go. One more small bug, again in checking
+the fleet file. The bug and the six questions above are still open.
+
+### Bug
+**A fuselage with no width, or a wing with no area, is accepted.** Minor.
+- **Input:** start the server with the A320's `width` in fleet.json changed to `0`, or its `wing` to
+  `[[0, 0], [0, 0], [0, 0]]`, as if a placeholder had been left in. Send `select A320 15000 18000 0`.
+- **Right answer:** it refuses to start. No aircraft has such an outline, and NOTES.md says that a mistake
+  in the file stops the server, though it doesn't name these two.
+- **What it did:** it started. With no width, `dock L1` ended with
+  `ready docking=1 swing=39.44 reach=25896 …`, which is 1.9 m inside a real A320. With no wing,
+  `nudge reach 30000` was carried out, where README.md's example gets `error wing_clearance`.
+
+### For the owner to decide
+README.md or NOTES.md allows each of these too. All were seen on the built server.
+
+7. **A corrected stop is refused, and the bridge drives on to the wrong one.** After
+   `select A320 15000 18000 0` and `dock L1`, a `select A320 15000 16000 0` during the approach gets
+   `error occupied`. The bridge docks and reports `ready`, 1.95 m inside the fuselage at the second stop.
+   Even after a `stop`, `depart` gets `error not_parked`, so the bridge has to move by the wrong stop before
+   it can be told the right one. Should a second `select` stop the bridge, or correct the stop?
+8. **A repeated `finish` ends the next flight.** Docked with L1 open, send `deplane BA431`, `finish`,
+   `board BA432` and `autopark on`. A late repeat of the first `finish` gives `show=closed flight=BA432`
+   and ends the tunnel's protection, so `door closed L1` drives the bridge off with nobody having said
+   that those passengers are through. Should `finish` be able to name its flight?
+9. **An aircraft that arrives empty is served as a full one.** `load 0` before `select` gets
+   `error no_aircraft`. Unless it's sent again afterward, `select B789 15000 18000 0`, `board X`, `dock L1`
+   and `door open L1` show `boarding` with the floor 560 mm under the empty sill. Should `select` take a load?
+10. **Nothing halts the floor while it follows the sill.** Going on from 9, `load 0` and `stop` each get
+    `ok`, and the floor rises all 560 mm with the flight begun. A mistyped `load` would do the same, and
+    only another `load` ends it. Should `stop` hold the floor?
+11. **A mistyped `stop` cuts its caller off while the bridge moves.** During `nudge reach 5000`, `STOP` gets
+    `error unknown_command: goodbye`. A `stop` on the next line isn't obeyed, and the move runs to its end.
+    Should a caller that has already sent a good request keep its connection?
+
+### What was tried
+- About 229,000 random commands that weren't left to end. Half came with a move under way, and 11,000 cut
+  one short. They used the sample fleet and 120 random outlines, with notched wings and doors at the very
+  ends of the fuselage, and made about 460 stops and 2,800 dockings. After each, `status`, a watcher's events
+  and a screen's notices agreed with each other, and with a separate model of the clearance, crossing,
+  the notice, and which `dock` or `park` is accepted.
+- The real clock: `eta=68` took 68.0, 9.7 and 0.7 seconds at speeds 1, 7 and 100. A server that was
+  suspended for 12 seconds didn't jump. A `dock` from the far end of the travel took 0.2 seconds to plan
+  on the largest outline.
+- 60,000 docks that were stopped at once, and 9,000 watchers that reset their connections. Memory stayed
+  at 4 to 5 MB.
+- Events during half a line, a line that's split around an event, callers that close or half-close
+  without reading, a reply sent back as a request, a full server, and SIGTERM during a move. As is usual
+  for such a server, a watcher that half-closes is disconnected, a caller that closes with 2,000 replies
+  unread loses its last request, and a full server turns away even a new caller's `stop`.
+- Fleet files that come through a link or a pipe, have a byte order mark or 2,000 aircraft, or are
+  overwritten while the server runs. Polygons that are reversed, closed or listed twice, and doors named
+  `open` and `closed`. Bad speeds, and a port that's in use.
