@@ -1372,3 +1372,83 @@ test "when callers leave an order, finish and shut the door at once, the bridge 
       == ["event door closed at=L1", "event undocked docking=1", "event parking"]
   })
 }
+
+// ## A corrected stop
+
+const correct_a320 = "select A320 15000 16000 0"
+const at_corrected_door = "swing=31.95 reach=23572 height=3380 slope=-2.63"
+
+test "a stop that's corrected on the way ends the approach, and the next one goes by it"
+    with scenarios {
+  with_server(() => {
+    order([select_a320, "dock L1"])
+    wait(5s)
+    _ = ask("board", "watch")
+    order([correct_a320])
+    stopped = ask("a", "status")
+    wait(120s)
+    expect ask("a", "status") == stopped
+    expect heard("board") == ["event selected aircraft=A320", "event stopped"]
+    expect_events("dock L1", [
+      "approaching at=L1",
+      "slowing",
+      "docked at=L1 docking=1",
+      "ready docking=1 {at_corrected_door}",
+    ])
+  })
+}
+
+test "a correction decides afresh whether the gate is blocked, and keeps the doors, load and flight"
+    with scenarios {
+  with_server(() => {
+    order([select_a320, "load 0", "board BA432", "door open L1"])
+    _ = ask("board", "watch")
+    waiting = "notice show=wait flight=BA432 for=boarding"
+    expect ask("a", "select A320 10000 9000 0") == "ok blocked"
+    expect heard("board")
+      == ["event selected aircraft=A320", "event blocked", "event {waiting} why=blocked"]
+
+    // A plain `ok`, or a `selected` alone, would say that this one had freed the gate.
+    expect ask("a", "select A320 10000 9001 0") == "ok blocked"
+    expect heard("board") == ["event selected aircraft=A320", "event blocked"]
+
+    expect_events(correct_a320, ["selected aircraft=A320", "{waiting} why=bridge"])
+    expect [status("load"), status("door"), status("open")] == ["0", "open", "L1"]
+    expect not ask("a", "status").contains("blocked")
+    expect verdict("a", "dock L1") == "error door_open"
+  })
+}
+
+test "the same figures, another aircraft or a docked bridge make no correction" with scenarios {
+  with_server(() => {
+    order([select_a320, "dock L1"])
+    _ = ask("board", "watch")
+    for line in [select_a320, "select A320 +15000 18000 0.00", "select B789 15000 16000 0"] {
+      expect verdict("a", line) == "error occupied"
+    }
+
+    wait(120s)
+    expect verdict("a", correct_a320) == "error occupied"
+    expect heard("board")
+      == ["event slowing", "event docked at=L1 docking=1", "event ready docking=1 {at_a320_door}"]
+
+    carry_out(["nudge reach -500"])
+    expect ask("a", correct_a320) == "ok blocked"
+    expect verdict("a", "park") == "error blocked"
+  })
+}
+
+test "when callers dock and correct the stop at once, the bridge never docks at the old one"
+    with scenarios {
+  with_server(() => {
+    order([select_a320])
+    _ = ask("board", "watch")
+    lines = ["dock L1", correct_a320, correct_a320]
+    replies = simulate(only: [], () => tasks.map_index(3, i => verdict("{i}", lines[i])))
+    expect replies[0] == "ok" and replies[1..].sorted() == ["error occupied", "ok"]
+    wait(120s)
+    if status("bridge") != "docked" { carry_out(["dock L1"]) }
+    expect heard("board").filter(line => line.starts_with("event ready"))
+      == ["event ready docking=1 {at_corrected_door}"]
+  })
+}
