@@ -326,6 +326,15 @@ pub fn Bridge.obey(edit self, command: Command, outlines: [Outline]) fails Refus
     @aircraft is not none
   }
 
+  // **No stale stop.** Whatever the reply, a bridge that isn't docked goes by the latest stop that
+  // it was given for the aircraft at the gate.
+  claim if command is :select(name, stop)
+      and old @motion is not :docked(_)
+      and @aircraft is some(present)
+      and outlines.first_where(each => each.name == name) == present.outline {
+    present.stop == stop
+  }
+
   claim if old @aircraft is none and command is not :select(_, _) { @aircraft is none }
   claim if succeeds and command is :depart { @aircraft is none }
 
