@@ -29,6 +29,8 @@
 13. An `autopark` order is never forgotten. It stands until the bridge leaves the door, or an
     `autopark off` or a `stop` withdraws it. The bridge parks as soon as rules 1, 2 and 12 let it.
 14. The bridge never leaves a door by itself unless an order from that same docking still stands.
+15. Once a stop has been corrected, every move and docking goes by the new stop, and no open door or
+    flight is forgotten.
 
 ## Other rules
 - If crossing becomes unsafe after a docking's one `ready`, the bridge reports `hold` and then `resume`.
@@ -41,8 +43,10 @@
 - Nothing is saved. After a restart the bridge is parked, even if a door was open, the gate is empty,
   no flight is open, no `autopark` order stands, and dockings count from 1.
 - The bridge's size, speeds, clearance and slope are the figures in README.md.
-- An aircraft arrives full, with its doors closed. To correct its stop, have it depart and select it
-  again. A name that isn't in the fleet is refused, and the gate still counts as empty.
+- An aircraft arrives full, with its doors closed. A name that isn't in the fleet is refused, and an
+  empty gate still counts as empty.
+- A stop's figures are compared as numbers, so `0.00` doesn't correct `0`, and a skew of -180 does
+  correct one of 180.
 - Room to swing means a full circle, so a stop within it blocks the gate even behind the pivot. At a
   gate that isn't blocked, the way back to the parking place is always clear.
 - The clearance applies at every height, and a move is refused 25 mm short of it. A nudge may bring

@@ -65,7 +65,7 @@ changed. A move is answered when it starts. src/refusal.stet lists why a command
 | `notice` | Gives the notice |
 | `watch` | Gives the status, and from then on sends every event to this connection |
 | `watch notices` | Gives the notice, and from then on sends only `notice` events. A connection's latest `watch` of either kind is the one that counts |
-| `select AIRCRAFT X Y SKEW` | An aircraft has stopped with its nose at X, Y, and its tail turned by SKEW. This ends any move |
+| `select AIRCRAFT X Y SKEW` | An aircraft has stopped with its nose at X, Y, and its tail turned by SKEW. This ends any move. Send it again to correct the stop |
 | `dock DOOR` | Drives to a door, and then follows its sill |
 | `nudge swing\|reach\|height AMOUNT` | Moves one axis by that much, which may be negative |
 | `park` | Drives back to the parking place |
@@ -88,8 +88,14 @@ the named ones in the fleet file's order, as `open=L1,L2`. Saying what's already
 
 **A blocked gate.** An empty gate accepts any aircraft in the fleet, wherever the bridge is. If its
 stop leaves the retracted bridge no room to swing, or the bridge stands closer to it than a move may
-go, the reply is `ok blocked`. Until it departs, `status` has `blocked=yes`, and every `dock`, `nudge`
-and `park` gets `error blocked`, ahead of any other reason.
+go, the reply is `ok blocked`. Until it departs or a corrected stop frees the gate, `status` has
+`blocked=yes`, and every `dock`, `nudge` and `park` gets `error blocked`, ahead of any other reason.
+
+**A corrected stop.** Unless the bridge is docked, a `select` of the aircraft that's at the gate, with
+different figures, corrects its stop. It ends any move, and has the replies and events of a first
+`select`, followed by any notice. The new stop decides afresh whether the gate is blocked, so one that
+leaves it blocked gives `ok blocked` and `blocked` again. The doors, load and flight stay as they were.
+A docked bridge, another aircraft of the fleet, or the same figures again get `error occupied`.
 
 **Flights.** The way is open when `status` has `cross=yes`, and the door that the bridge is docked at
 is open by name. A flight has begun once the way has been open at any moment since it was opened. From
@@ -125,7 +131,7 @@ ahead of any notice. Giving or withdrawing it has no event.
 | `approaching`, `nudging`, `parking` | A move has begun |
 | `slowing` | The bridge has come near the fuselage |
 | `docked`, `stopped`, `parked` | The move has ended |
-| `blocked` | The aircraft has blocked the gate. It's the last event of that `select`, and `selected` is the first |
+| `blocked` | The aircraft has blocked the gate. It's the last event of that `select` before any `notice`, and `selected` is the first |
 | `selected`, `departed`, `door open`, `door closed` | A caller has said so. A named door is given as `at=L2` |
 
 ## What's proved
@@ -151,7 +157,11 @@ and src/reports.stet, and `stet prove --list-claims` lists them.
   slow one wherever it's measured to be within 2000 of the fuselage.
 
 **Doing as it's told**
-- `select` puts the named outline at the given stop, where it stays until it departs.
+- `select` puts the named outline at the given stop, where it stays until it departs or its stop is
+  corrected.
+- With an aircraft at the gate, `select` is accepted exactly when it names that aircraft, its figures
+  differ and the bridge isn't docked. Every move and docking then goes by the new stop, and the doors,
+  load and flight are as they were.
 - A docking is at the berth that's worked out for the named door of that aircraft, and goes by that
   door's sill. A docked bridge closes on the sill at full lifting speed until it's level.
 - Every tick takes a move one step further, until it ends or a `stop`, `door open` or `select` is

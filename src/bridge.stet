@@ -64,7 +64,7 @@ pub type Bridge {
   pub readonly pose: Pose = pose.parked,
   pub readonly motion: Motion = :resting,
   pub readonly aircraft: Aircraft? = none,
-  // The aircraft stopped too close, so the bridge can't move until it has departed.
+  // The aircraft stopped too close, so the bridge can't move until it departs or has a new stop.
   pub readonly is_blocked: Bool = false,
   pub readonly open_doors: Set<DoorId> = Set(),
   pub readonly load: Load = 100,
@@ -317,7 +317,7 @@ pub fn Bridge.obey(edit self, command: Command, outlines: [Outline]) fails Refus
       and outlines.has(arrival.outline)
       and arrival.outline.name == name
       and arrival.stop == stop
-      and @load == 100
+      and @load == if old @aircraft is none { 100 } else { old @load }
   }
 
   // **No aircraft is ignored.** One that has arrived is there wherever the bridge is, so the
@@ -338,11 +338,13 @@ pub fn Bridge.obey(edit self, command: Command, outlines: [Outline]) fails Refus
   claim if old @aircraft is none and command is not :select(_, _) { @aircraft is none }
   claim if succeeds and command is :depart { @aircraft is none }
 
-  // The aircraft stays where it stopped until it departs, and its load is the latest one reported.
-  claim if old @aircraft is not none and command is not :depart {
-    identical(@aircraft, old @aircraft)
+  // The aircraft stays until it departs, and only a `select` changes where it stopped.
+  claim if old @aircraft is some(present) and command is not :depart {
+    @aircraft?.outline == present.outline
+      and if command is not :select(_, _) { identical(@aircraft, old @aircraft) }
   }
 
+  // Its load is the latest one reported.
   claim if succeeds and command is :set_load(load) { @load == load }
   claim if command is not :set_load(_) | :select(_, _) { @load == old @load }
 
@@ -423,7 +425,10 @@ pub fn Bridge.obey(edit self, command: Command, outlines: [Outline]) fails Refus
 
 spec fn Bridge.must_accept(self, command: Command, outlines: [Outline]) -> Bool {
   match command {
-    :select(name, _) => @aircraft is none and outlines.any(each => each.name == name)
+    :select(name, stop) => outlines.first_where(each => each.name == name) is some(outline)
+      and if @aircraft is some(present) {
+        present.outline == outline and present.stop != stop and @motion is not :docked(_)
+      }
     :depart => @aircraft is not none
       and (@is_parked() or @is_blocked)
       and @open_doors.is_empty()
@@ -478,13 +483,19 @@ spec fn Bridge.goes_straight_in_if_lined_up(self) -> Bool {
   not is_lined_up or route.goes_straight_in(move.poses, goal)
 }
 
-// The aircraft is there whatever we answer, so it's never refused for where it or the bridge is.
+// Places an aircraft at an empty gate, or corrects the stop of the one that's there. It's there
+// whatever we answer, so it's never refused for being too close.
 fn Bridge.select(edit self, take arrival: Aircraft) {
-  if @aircraft is not none { fail Refusal.occupied }
-  @stop()  // Any route was checked against an empty gate.
+  if @aircraft is some(present) {
+    is_correction = arrival.outline == present.outline and arrival.stop != present.stop
+    if not is_correction or @motion is :docked(_) { fail Refusal.occupied }
+  } else {
+    @load = 100
+  }
+
+  @stop()  // No route has been checked against this stop.
   @is_blocked = not clearance.leaves_room_to_swing(arrival) or not is_clear(arrival, @pose)
   @aircraft = arrival
-  @load = 100
 }
 
 fn Bridge.depart(edit self) {

@@ -98,7 +98,10 @@ test "an aircraft that leaves no room to swing blocks the gate until it departs"
       expect verdict("a", line) == "error blocked"
     }
 
-    expect verdict("a", select_a320) == "error occupied"
+    for line in ["select A320 10000 9000 0", "select B789 15000 18000 0"] {
+      expect verdict("a", line) == "error occupied"
+    }
+
     order(["load 50", "stop", "depart", select_a320])
     expect not ask("a", "status").contains("blocked")
     expect heard("board") == ["event departed", "event selected aircraft=A320"]

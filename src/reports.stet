@@ -67,10 +67,11 @@ spec fn is_exact_in_turn(reports: [Report], before: Bridge, middle: Bridge, afte
 
 spec fn is_due(report: Report, before: Bridge, after: Bridge) -> Bool {
   has_become_safe = is_safe(after) and not is_safe(before)
+  has_new_stop = after.aircraft?.stop != before.aircraft?.stop
   match report {
     :selected(name) =>
-      before.aircraft is none and after.aircraft is some(arrival) and arrival.outline.name == name
-    :blocked => not before.is_blocked and after.is_blocked
+      has_new_stop and after.aircraft is some(arrival) and arrival.outline.name == name
+    :blocked => after.is_blocked and (has_new_stop or not before.is_blocked)
     :departed => before.aircraft is not none and after.aircraft is none
     :door(door, is_open) =>
       before.open_doors.has(door) != is_open and after.open_doors.has(door) == is_open
@@ -205,6 +206,7 @@ spec fn can_follow(before: Bridge, after: Bridge) -> Bool {
   has_docked = after.motion is :docked(_) and before.motion is not :docked(_)
   after.dockings == before.dockings + (if has_docked { 1 } else { 0 })
     and after.last_ready == if is_safe(after) { after.dockings } else { before.last_ready }
+    and if after.aircraft?.stop == before.aircraft?.stop { after.is_blocked == before.is_blocked }
 }
 
 fn notice_news(before: Bridge, after: Bridge) -> List<Report> {
@@ -220,6 +222,8 @@ fn notice_news(before: Bridge, after: Bridge) -> List<Report> {
 
 // A bridge is reported undocked before it's reported moving, and docked before it's reported ready.
 fn bridge_news(before: Bridge, after: Bridge) -> List<Report> {
+  proved require can_follow(before, after)
+
   news = general_news(before, after)
   if after.crossing() == before.crossing() { return news }
   docking = after.dockings
@@ -233,6 +237,7 @@ fn bridge_news(before: Bridge, after: Bridge) -> List<Report> {
 
 // Everything that isn't about crossing.
 fn general_news(before: Bridge, after: Bridge) -> List<Report> {
+  proved require can_follow(before, after)
   claim result.all(report => not is_about_crossing(report))
   claim every report: Report {
     result.count(each => each == report)
@@ -240,9 +245,8 @@ fn general_news(before: Bridge, after: Bridge) -> List<Report> {
   }
 
   var news = List<Report>()
-  if before.aircraft is none and after.aircraft is some(arrival) {
-    news.push(:selected(arrival.outline.name))
-  }
+  has_new_stop = after.aircraft?.stop != before.aircraft?.stop
+  if has_new_stop and after.aircraft is some(arrival) { news.push(:selected(arrival.outline.name)) }
 
   if before.aircraft is not none and after.aircraft is none { news.push(:departed) }
   news.append(door_news(after.open_doors, before.open_doors, is_open: true))
@@ -253,7 +257,7 @@ fn general_news(before: Bridge, after: Bridge) -> List<Report> {
   }
 
   if after.activity() != before.activity() { news.push(:activity(after.activity())) }
-  if after.is_blocked and not before.is_blocked { news.push(:blocked) }
+  if has_new_stop and after.is_blocked { news.push(:blocked) }
   news
 }
 
