@@ -1345,6 +1345,35 @@ test "an order waits for the finish of a flight that has begun, and parks after 
   })
 }
 
+test "an order waits for the finish of a flight whose door was reported without its name"
+    with scenarios {
+  with_server(() => {
+    carry_out([select_a320, "dock L1", "board BA432", "door open", "autopark on"])
+    _ = ask("board", "watch")
+    expect_events("door closed", ["door closed"])
+    expect [status("bridge"), status("autopark")] == ["docked", "yes"]
+    expect_events("finish", ["notice show=none"] + park_events)
+  })
+}
+
+test "an order waits for a flight whose door hasn't opened yet, and a park by hand doesn't"
+    with scenarios {
+  with_server(() => {
+    carry_out([select_a320, "dock L1", "deplane BA431"])
+    _ = ask("board", "watch")
+    expect_events("autopark on", [])
+    expect_events("nudge reach 0", [])
+    expect [status("bridge"), status("autopark")] == ["docked", "yes"]
+    expect_events("park", [
+      "undocked docking=1",
+      "parking",
+      "notice show=wait flight=BA431 for=deplaning why=bridge",
+      "parked",
+    ])
+    expect not shows_order()
+  })
+}
+
 test "an order doesn't wait for a flight that hasn't begun, and does just what a park does"
     with scenarios {
   with_server(() => {
