@@ -146,6 +146,14 @@ pub fn Reporter.handle(edit self, command: Command, outlines: [Outline]) -> List
       and (old @bridge.stage is not :begun(_) or command is :finish_flight)
   }
 
+  // **No flight is left behind.** While one is open, begun or not, only a caller's own move takes
+  // the bridge from the door.
+  claim if was_docked
+      and @bridge.stage is :waiting(_) | :begun(_)
+      and command is not :dock(_) | :park | :nudge(_) {
+    @bridge.motion == old @bridge.motion
+  }
+
   reports = @obey(command, outlines)
   if not @bridge.has_park_order { return reports }
 
