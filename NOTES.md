@@ -1,9 +1,8 @@
 # Notes
 
 ## Open questions
-- Should `autopark` still wait for `finish`? It's asked to park once the bridge's own door is shut, but
-  rules 2 and 12 forbid that while another door is open, or a flight that has begun isn't finished. So
-  the order waits for those too, and an agent who leaves before `finish` still holds up the pushback.
+- Should opening a flight stop a bridge that's already parking itself? Rule 16 is taken to be about
+  setting off. Once the bridge has left the door it's an ordinary park, which a flight doesn't stop.
 
 ## What must always hold
 1. The bridge never moves into, or within, the clearance of an aircraft that it's been told is at the
@@ -27,10 +26,11 @@
 12. Once the notice has invited passengers across, the bridge never retracts, extends, swings or
     undocks until that flight is finished, even with every door closed.
 13. An `autopark` order is never forgotten. It stands until the bridge leaves the door, or an
-    `autopark off` or a `stop` withdraws it. The bridge parks as soon as rules 1, 2 and 12 let it.
+    `autopark off` or a `stop` withdraws it. The bridge parks as soon as rules 1, 2 and 16 let it.
 14. The bridge never leaves a door by itself unless an order from that same docking still stands.
 15. Once a stop has been corrected, every move and docking goes by the new stop, and no open door or
     flight is forgotten.
+16. The bridge never parks itself while a flight is open, whether or not that flight has begun.
 
 ## Other rules
 - If crossing becomes unsafe after a docking's one `ready`, the bridge reports `hold` and then `resume`.
@@ -58,8 +58,8 @@
   is nudging the bridge up to a door. Any move from a door ends the docking.
 - `park` when parked, and a nudge of 0, do nothing. They're accepted whenever the bridge may move.
 - A flight belongs to the gate. Any caller may finish it, and it stays open if its caller disconnects.
-- An `autopark` order doesn't wait for a flight that hasn't begun, or for the floor to level. Any caller
-  may withdraw it. It's used up at `undocked`, even if a `door open` stops the park before it has moved.
+- An `autopark` order doesn't wait for the floor to level. Any caller may withdraw it. It's used up at
+  `undocked`, even if a `door open` stops the park before it has moved.
 - An event's `eta` is the one from when the notice changed, however late a watcher reads it. A bridge
   that's approaching never has an `eta` below 1.
 - Events aren't replayed, so a watcher that reconnects goes by the status that `watch` gives it. One

@@ -69,7 +69,7 @@ changed. A move is answered when it starts. src/refusal.stet lists why a command
 | `dock DOOR` | Drives to a door, and then follows its sill |
 | `nudge swing\|reach\|height AMOUNT` | Moves one axis by that much, which may be negative |
 | `park` | Drives back to the parking place |
-| `autopark on\|off` | Leaves an order for a docked bridge to park itself once the door is shut, or withdraws it |
+| `autopark on\|off` | Leaves an order for a docked bridge to park itself once the doors are shut and any flight is finished, or withdraws it |
 | `stop` | Ends the current move, and withdraws any order to park |
 | `door open\|closed [DOOR]` | Says what one of the aircraft's doors has done |
 | `load PERCENT` | Says how full the cabin is, which moves the sill |
@@ -116,8 +116,8 @@ and `door`. `approaching` is followed by `eta=S`, the seconds until it docks, ro
 bridge's own seconds, whatever the `--speed`.
 
 **The order to park.** `autopark on` gets `error not_docked` unless the bridge is docked. The bridge then
-parks as soon as a `park` would be accepted, which may be at once: every door has to be shut, and a
-flight that has begun has to be finished. It's an ordinary park and a change of its own, so its events
+parks as soon as every door is shut and no flight is open, which may be at once. Unlike a `park` by hand,
+it waits even for a flight that hasn't begun. It's an ordinary park and a change of its own, so its events
 follow all those of the request that set it off, even a `notice`. The order stands until it's withdrawn
 or the bridge leaves the door, even if its caller disconnects. Meanwhile `status` has `autopark=yes`,
 ahead of any notice. Giving or withdrawing it has no event.
@@ -189,9 +189,10 @@ and src/reports.stet, and `stet prove --list-claims` lists them.
 - An order stands until the bridge leaves the door, or an `autopark off` or a `stop` withdraws it, and
   no longer. Nothing but `autopark on` gives one.
 - The bridge leaves a door only for a `dock`, a `nudge`, a `park` or an order from that same docking.
-- With an order standing, the bridge starts to park as soon as every door is shut and any flight that
-  has begun is finished, provided that it's clear to retract fully and swing. That it always is clear
-  is only tested.
+- An order never sets the bridge off while a flight is open, begun or not. A flight that opens after
+  the bridge has set off doesn't stop it.
+- With an order standing, the bridge starts to park as soon as every door is shut and no flight is
+  open, provided that it's clear to retract fully and swing. That it always is clear is only tested.
 - That park makes the same move, and gives the same reports, as a `park` sent straight after the
   command that set it off. Its reports come after that command's.
 

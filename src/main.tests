@@ -1374,20 +1374,22 @@ test "an order waits for a flight whose door hasn't opened yet, and a park by ha
   })
 }
 
-test "an order doesn't wait for a flight that hasn't begun, and does just what a park does"
+test "an order does just what a park does, even if a flight opens once it has set off"
     with scenarios {
   with_server(() => {
-    carry_out([select_a320, "dock L1", "board BA432"])
+    carry_out([select_a320, "dock L1"])
     _ = ask("a", "watch")
-    expect ask("a", each("park", "autopark on")).lines() == [
+    since = checkpoint()
+    expect ask("a", "{each("park", "autopark on")}\nboard BA432").lines() == [
       "ok",
       "event undocked docking=1",
       "event parking",
+      "ok",
       "event notice show=wait flight=BA432 for=boarding why=bridge",
     ]
 
-    // It creeps away from the fuselage at 100 a second. Reading replies takes the other 200 ms.
-    wait(30s - 200ms)
+    // It creeps away from the fuselage at 100 a second.
+    wait(30s - Duration.from_ms(checkpoint().at - since.at))
     expect status("reach") == "{24_689 - 3000}"
   })
 }

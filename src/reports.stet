@@ -118,7 +118,9 @@ pub fn Reporter.handle(edit self, command: Command, outlines: [Outline]) -> List
 
   // **An ordinary park.** An order does and reports just what a `park` after the command would.
   claim if obeyed(old @bridge, command, outlines) is some(commanded) {
-    if commanded.has_park_order and obeyed(commanded, :park, outlines) is some(parking) {
+    if commanded.has_park_order
+        and commanded.stage is :idle | :closed(_)
+        and obeyed(commanded, :park, outlines) is some(parking) {
       succeeds
         and identical(@bridge, parking)
         and is_exact_in_turn(result, old @bridge, commanded, parking)
@@ -134,9 +136,11 @@ pub fn Reporter.handle(edit self, command: Command, outlines: [Outline]) -> List
     and (command is :autopark_on
       or (old @bridge.has_park_order and command is not :autopark_off | :stop))
 
-  // **No order is forgotten,** or kept waiting once the bridge can park.
+  // **No order is forgotten,** or kept waiting once no flight is open and the bridge can park.
   claim if is_ordered { @bridge.has_park_order or @bridge.motion is :moving(_) }
-  claim if succeeds and @bridge.has_park_order { not @bridge.can_park() }
+  claim if succeeds and @bridge.has_park_order {
+    @bridge.stage is :waiting(_) | :begun(_) or not @bridge.can_park()
+  }
 
   // **No surprise.** The bridge leaves a door only if it's told to, and never while someone may be
   // in a doorway or the tunnel.
@@ -155,7 +159,9 @@ pub fn Reporter.handle(edit self, command: Command, outlines: [Outline]) -> List
   }
 
   reports = @obey(command, outlines)
-  if not @bridge.has_park_order { return reports }
+
+  // Even a flight that hasn't begun may have people in the tunnel, if its door wasn't named.
+  if not @bridge.has_park_order or @bridge.stage.is_open() { return reports }
 
   // Whatever would refuse a caller's `park` leaves the order standing, for the next command to try.
   park_reports = @obey(:park, outlines) catch _ { return reports }
