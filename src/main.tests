@@ -667,6 +667,29 @@ test "an unknown command or a very long line closes the connection" with scenari
 
 fn is_closed(connection: Str) -> Bool { write_bytes(connection, "", 1s).is_closed() }
 
+test "a typo cuts off neither the operator of a moving bridge nor a watcher" with scenarios {
+  with_server(() => {
+    order(["nudge reach 5000"])
+    _ = ask("board", "watch")
+    expect ask("operator", "STOP") == "error unknown_command: there's no such command"
+    expect ask("board", "hello") == "error unknown_command: there's no such command"
+    expect ask("operator", "status").starts_with("ok bridge=nudging")
+    expect_events("stop", ["stopped"])
+    expect status("reach").to_int() is some(reach) and 12_000 < reach < 17_000
+  })
+}
+
+test "an HTTP request is told goodbye, and no command in it is obeyed" with scenarios {
+  with_server(() => {
+    carry_out(["nudge reach 1000"])
+    headers = each("\n", "\r\nHost: gate\r\nContent-Length: 5\r\n\r\n")
+    reply = write_bytes("page", "POST / HTTP/1.1{headers}park\n", 1s)
+    expect reply.bytes().utf8_lossy() == "error unknown_command: goodbye\n" and reply.is_closed()
+    wait(5s)
+    expect status("reach") == "13000"
+  })
+}
+
 test "15 silent minutes end a connection, unless it's watching" with scenarios {
   with_server(() => {
     expect not is_closed("mute")
