@@ -679,6 +679,57 @@ test "a typo cuts off neither the operator of a moving bridge nor a watcher" wit
   })
 }
 
+// A line of each kind, and its verdict on a connection that has had an `ok`.
+table AnyLine   | verdict: Str {
+  fleet         | "ok"
+  status        | "ok"
+  notice        | "ok"
+  watch         | "ok"
+  stop          | "ok"
+  blocking      | "ok blocked"
+  refused       | "error no_flight"
+  bad_arguments | "error usage"
+  blank         | ""
+  typo          | "error unknown_command"
+  overlong      | "error too_long"
+}
+
+type StrayByte = u8 where not it.is_space()
+
+test "a line ends a connection exactly when it's overlong, or is unknown before that one's first ok" (
+  turns: [(Bool, AnyLine); 24],
+  stray: StrayByte,
+) with scenarios {
+  with_server(() => {
+    var have_had_ok = Set<Text>()
+    for turn, (is_first, line) in turns {
+      caller = if is_first { "first" } else { "second" }
+      bytes = match line {
+        :fleet | :status | :notice | :watch | :stop => concat([line.name])
+        :blocking => concat(["select A320 {turn} 0 0"])
+        :refused => concat(["finish"])
+        :bad_arguments => concat(["stop now"])
+        :blank => concat([" "])
+        :typo => concat(["stop"[..turn % 5], [stray], "stop"[turn % 5..]])
+        :overlong => concat(["x".repeat(257)])
+      }
+
+      reply = write_bytes(caller, concat([bytes, "\n"]), 1s)
+      answers =
+        reply.bytes().utf8_lossy().lines().filter(each => not each.starts_with("event")).join("\n")
+      should_end = line is :overlong or (line is :typo and not have_had_ok.has(caller))
+      expect answers.starts_with(line.verdict)
+      expect answers.ends_with("goodbye") == should_end and reply.is_closed() == should_end
+
+      if line.verdict.starts_with("ok") { have_had_ok.add(caller) }
+      if should_end {
+        close(caller)
+        have_had_ok.swap_remove(caller)
+      }
+    }
+  })
+}
+
 test "an HTTP request is told goodbye, and no command in it is obeyed" with scenarios {
   with_server(() => {
     carry_out(["nudge reach 1000"])
