@@ -31,6 +31,8 @@
 15. Once a stop has been corrected, every move and docking goes by the new stop, and no open door or
     flight is forgotten.
 16. The bridge never parks itself while a flight is open, whether or not that flight has begun.
+17. A mistyped command never costs a caller who has had an `ok` the connection, unless the line is
+    overlong.
 
 ## Other rules
 - If crossing becomes unsafe after a docking's one `ready`, the bridge reports `hold` and then `resume`.
@@ -65,8 +67,8 @@
 - Events aren't replayed, so a watcher that reconnects goes by the status that `watch` gives it. One
   that falls over 10,000 events behind gets `error behind`, and is disconnected. That counts all of the
   gate's events, even for a watcher that's sent only the notices.
-- An unknown command, or a line over 256 bytes, ends the connection. So do 15 silent minutes, unless
-  it's watching. Bad arguments get `error usage`, and a blank line gets nothing.
+- 15 silent minutes end a connection, unless it's watching. Bad arguments get `error usage`, and a
+  blank line gets nothing.
 - A name is 1 to 32 letters, digits or dashes. Anything else in a name's place is a bad argument.
 - A line that isn't finished is never obeyed, and a silent minute partway through one ends any
   connection.

@@ -58,6 +58,10 @@ List the corners in order round the shape, since a polygon whose edges cross is 
 Each request is a line, and gets one line back: `ok …`, or `error WORD: …`, which means that nothing
 changed. A move is answered when it starts. src/refusal.stet lists why a command can be refused.
 
+Once a connection has had any `ok`, an unknown command gets `error unknown_command`, and leaves the
+connection and its watching as they were. Before that, it gets `error unknown_command: goodbye` and ends
+the connection, so nothing in an HTTP request is obeyed. A line over 256 bytes ends it at any time.
+
 | Request | |
 |-|-|
 | `fleet` | Lists the aircraft and their doors |
@@ -229,6 +233,7 @@ The proofs stop at these.
 - **The clock:** that ticks come ten a second, and so the bridge's speed in real time.
 - **Everything on a connection:** the text of requests, replies and events, the events' order and
   their delivery to watchers, callers that act at once, and the limits on lines and on silence. So it's
-  only tested that a watcher gets each notice once and in order, even as it switches what it watches.
+  only tested that a watcher gets each notice once and in order, even as it switches what it watches,
+  and that a typo doesn't cut off a caller who has had an `ok`.
 - **Starting up:** the options and the fleet file.
 - **That nothing panics.** The claims are about calls that return.

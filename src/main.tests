@@ -613,7 +613,7 @@ test "a watcher's own commands are answered in order with their reports" with sc
       "ok bridge",
       "ok",
       "event departed",
-      "error unknown_command: goodbye",
+      "error unknown_command: there's no such command",
     ]
   })
 }
@@ -730,11 +730,18 @@ test "a line ends a connection exactly when it's overlong, or is unknown before 
   })
 }
 
-test "an HTTP request is told goodbye, and no command in it is obeyed" with scenarios {
+test "whatever a web page can send is told goodbye, and no command in it is obeyed" with scenarios {
   with_server(() => {
     carry_out(["nudge reach 1000"])
-    headers = each("\n", "\r\nHost: gate\r\nContent-Length: 5\r\n\r\n")
-    reply = write_bytes("page", "POST / HTTP/1.1{headers}park\n", 1s)
+    tls: List<u8> = [0x16, 3, 1, 2, 0, 1, 0, 1, 0xfc, 3, 3]
+    stun: List<u8> = [0, 1, 0, 8, 0x21, 0x12, 0xa4, 0x42]
+    opening = each(
+      concat(["POST / HTTP/1.1"]),
+      concat(["POST / HTTP/1.1\r\nHost: gate\r\nContent-Length: 5\r\n\r"]),
+      tls,
+      stun,
+    )
+    reply = write_bytes("page", concat([opening, "\npark\n"]), 1s)
     expect reply.bytes().utf8_lossy() == "error unknown_command: goodbye\n" and reply.is_closed()
     wait(5s)
     expect status("reach") == "13000"

@@ -13,7 +13,6 @@ pub type Feed = everything | notices
 
 pub type Request = fleet | status | notice | watch(Feed) | command(Command)
 
-// An unknown command ends the connection, since the client may be speaking some other protocol.
 pub type BadLine = unknown_command | usage(Text)
 
 table Verb | form: Str {

@@ -16,11 +16,14 @@ pub const options: listener.Options = listener.Options {
   read_timeout: 60s,
   shutdown_timeout: 4s,
   limits: tasks.Limits { cpu: :per_slice(10s), memory: 16 << 20 },
+  // The listener would drop an HTTP request with no reply. It's safe to read one only because an
+  // unknown command ends a connection that has had no `ok`, so nothing that follows is obeyed.
+  http: true,
 }
 
 // What one connection remembers. If it's watching, `reports_seen` counts the gate's reports from
 // before it began, and those that it has been sent or that its feed left out.
-type Caller { reports_seen: Int? = none, feed: Feed = :everything }
+type Caller { reports_seen: Int? = none, feed: Feed = :everything, has_had_ok: Bool = false }
 
 pub fn handle_connection(edit connection: listener.Connection, outlines: [Outline]) {
   var caller = Caller {}
@@ -33,7 +36,9 @@ pub fn handle_connection(edit connection: listener.Connection, outlines: [Outlin
     reply = if line is some(bytes) { caller.reply(bytes.utf8_lossy(), outlines) } else { "" }
 
     connection.send(news)
-    connection.send(reply else return connection.send("error unknown_command: goodbye\n"))
+    text = reply else return connection.send("error unknown_command: goodbye\n")
+    connection.send(text)
+    if text.starts_with("ok") { caller.has_had_ok = true }
     if caller.reports_seen is not none { connection.idle_timeout = forever }
   }
 }
@@ -51,12 +56,16 @@ fn Caller.take_news(edit self) -> Text? {
   reports.map(report => "event {protocol.describe_report(report)}\n").join("")
 }
 
-// Returns none if the line isn't a command.
+// Returns none for an unknown command before any `ok`, when the caller may be speaking some other
+// protocol.
 fn Caller.reply(edit self, line: Str, outlines: [Outline]) -> Text? {
   if line.is_blank() { return "" }
   request = protocol.parse(line) catch bad {
-    :usage(form) = bad else return none
-    return "error usage: {form}\n"
+    return match bad {
+      :usage(form) => "error usage: {form}\n"
+      :unknown_command if @has_had_ok => "error unknown_command: there's no such command\n"
+      :unknown_command => none
+    }
   }
 
   match request {
