@@ -58,9 +58,7 @@ test "a round shape is accepted exactly when its corners go round it in order" (
     "[{(radius + radius * angle.cos()).round()}, {(radius + radius * angle.sin()).round()}]"
   })
 
-  wing = "[12000, 0], [20700, 17900], [22200, 17900], [19000, 6300], [19000, 0]"
-  engine = "[11200, 4550], [11200, 6950], [15600, 6950], [15600, 4550]"
-  for shape in [wing, engine] {
+  for shape in [samples.a320_wing, samples.a320_engine] {
     expect (complaint(shape, corners.join(", ")) == "accepted") == goes_round
   }
 }

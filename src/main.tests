@@ -830,12 +830,36 @@ test "a faster bridge reports every tick's changes, and a restart forgets everyt
   })
 }
 
-test "the server won't start with a sill that the bridge can't reach" with scenarios {
-  broken = samples.fleet_file.replace("3380", "1999")
+// Checks that an edit to the sample fleet stops the server, with a complaint that has these
+// phrases.
+fn expect_no_start(old_text: Str, new_text: Str, phrases: [Str]) {
+  broken = samples.fleet_file.replace(old_text, new_text)
   scenarios.run(main, autostart: false, files: [("fleet.json", broken)], () => {
     ended = run_command(arguments.join(" "))
-    expect ended.exit_code == 2 and ended.stderr.contains("sill_full")
+    expect ended.exit_code == 2 and not ended.stdout.contains("listening")
+    for phrase in phrases { expect ended.stderr.contains(phrase) }
   })
+}
+
+test "the server won't start with a sill that the bridge can't reach" with scenarios {
+  expect_no_start("3380", "1999", ["sill_full"])
+}
+
+test "the server won't start with a fuselage under 1000 wide" with scenarios {
+  expect_no_start("3950", each("0", "999"), ["width", "at least 1000"])
+}
+
+test "the server starts with a fuselage that's just 1000 wide" with scenarios {
+  narrow = samples.fleet_file.replace("3950", "1000")
+  scenarios.run(main, settings: arguments, files: [("fleet.json", narrow)], () => order([
+    select_a320,
+  ]))
+}
+
+test "the server won't start with a wing or an engine that has no area" with scenarios {
+  (part, shape) = each(("wing", samples.a320_wing), ("engines", samples.a320_engine))
+  flat = each("[0, 0], [0, 0], [0, 0]", "[12000, 0], [16000, 8000], [20000, 16000]")
+  expect_no_start(shape, flat, [part, "has no area"])
 }
 
 // ## Flights

@@ -8,6 +8,10 @@ import ./pose { Degrees, Pose }
 
 pub const fleet_file: [u8] = embed "../fleet.json"
 
+// The corners of two of its shapes, as they're written there.
+pub const a320_wing = "[12000, 0], [20700, 17900], [22200, 17900], [19000, 6300], [19000, 0]"
+pub const a320_engine = "[11200, 4550], [11200, 6950], [15600, 6950], [15600, 4550]"
+
 pub fn outline(name: Str) -> Outline {
   outlines = json.decode_strict<Fleet>(fleet_file) catch e { panic("fleet.json: {e}") }
   outlines.first_where(outline => outline.name == name) else panic("fleet.json has no {name}")
