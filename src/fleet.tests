@@ -63,6 +63,46 @@ test "a round shape is accepted exactly when its corners go round it in order" (
   }
 }
 
+// Any wider, and the A320's first door would be on its nose.
+type AnyWidth = Int where -10_000 <= it <= 10_000
+
+test "a fuselage is accepted exactly when it's at least 1000 wide" (width: AnyWidth) {
+  expect (complaint("3950", "{width}") == "accepted") == (width >= 1000)
+}
+
+// On a grid of three by three, corners often repeat, line up or lie on other edges.
+fn small_shape(edit rng: random.Rng) -> List<(Int, Int)> {
+  List.filled_by(rng.between(3, 7), _ => (rng.between(0, 2), rng.between(0, 2)))
+}
+
+// Whether the shape is accepted once it's stretched to any size and slant, which shouldn't matter.
+fn is_accepted_stretched(shape: [(Int, Int)], edit rng: random.Rng) -> Bool {
+  (long, wide, slant) = (rng.between(1, 25_000), rng.between(1, 50_000), rng.between(0, 25_000))
+  var corners = List<(Length, Length)>()
+  for (aft, out) in shape { corners.push((aft * long + out * slant, out * wide)) }
+  Polygon.of(corners) is not none
+}
+
+// The shoelace formula.
+fn twice_area(shape: [(Int, Int)]) -> Int {
+  var total = 0
+  for index, from in shape {
+    to = shape[(index + 1) % shape.size]
+    total += from.0 * to.1 - to.0 * from.1
+  }
+
+  total.abs()
+}
+
+test "every shape that's accepted has an area, and that's enough for a triangle" (seed: u32) {
+  var rng = random.new(seed)
+  for _ in 0..100 {
+    shape = small_shape(edit rng)
+    is_accepted = is_accepted_stretched(shape, edit rng)
+    if is_accepted or shape.size == 3 { expect is_accepted == (twice_area(shape) > 0) }
+  }
+}
+
 test "an outline may be as large as its limits, and no larger" {
   (extra, is_accepted) = each((0, true), (1, false))
 
