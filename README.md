@@ -52,7 +52,9 @@ from x toward y. An aircraft parks nose in, and its doors face the bridge if its
 [fleet.json](fleet.json) has three rough outlines. Each gives the fuselage's length and width, the
 doors on the left side with their sills' heights when the cabin is full and empty, and one side's
 wing and engines as polygons. A corner is `[aft of the nose, out from the center line]`.
-List the corners in order round the shape, since a polygon whose edges cross is rejected.
+If the file has a mistake, the server says what's wrong and exits with 2. In particular:
+- A fuselage has to be at least 1000 wide, and each wing and engine has to have some area.
+- List the corners in order round the shape, since a polygon whose edges cross is rejected.
 
 ## The protocol
 Each request is a line, and gets one line back: `ok …`, or `error WORD: …`, which means that nothing

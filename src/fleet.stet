@@ -10,14 +10,18 @@ pub type Name = Text
     "must be 1 to 32 letters, digits or dashes"
 
 pub type Length = Int where 0 <= it <= 100_000
+pub type Width = Length where it >= 1000, "must be at least 1000"
 
 // Each corner is a distance aft of the nose, and a distance out from the center line.
 pub type Polygon = List<(Length, Length)>
   where 3 <= it.size <= 32, "must have 3 to 32 corners",
-    not is_tangled(it), "has edges that cross, so its corners are out of order"
+    not geometry.has_crossing_edges(to_points(it)),
+    "has edges that cross, so its corners are out of order",
+    geometry.has_area(to_points(it)), "has no area"
 
-fn is_tangled(corners: [(Length, Length)]) -> Bool {
-  geometry.has_crossing_edges(corners.map(((aft, out)) => Point { x: F64(aft), y: F64(out) }))
+// These are whole numbers, and small enough that rounding can't change the checks on a shape.
+fn to_points(corners: [(Length, Length)]) -> List<Point> {
+  corners.map(((aft, out)) => Point { x: F64(aft), y: F64(out) })
 }
 
 // A door on the left side. Its sill's height depends on how full the cabin is.
@@ -28,7 +32,7 @@ pub data Door { name: Name, aft: Length, sill_full: Height, sill_empty: Height }
 pub data Outline {
   name: Name,
   length: Length,
-  width: Length,
+  width: Width,
   doors: List<Door>,
   wing: Polygon,
   engines: List<Polygon>,

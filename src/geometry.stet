@@ -49,10 +49,14 @@ pub fn Segment.distance_to_polygon(self, corners: [Point]) -> F64 {
   nearest
 }
 
+pub fn has_area(corners: [Point]) -> Bool {
+  edges(corners).sum(side => side.side_of(corners[0])) != 0.0
+}
+
 // Edges that only touch don't count, so a corner may be repeated.
 pub fn has_crossing_edges(corners: [Point]) -> Bool {
-  edges = List.filled_by(corners.size, index => edge(corners, index))
-  edges.any(first => edges.any(second => first.crosses(second)))
+  sides = edges(corners)
+  sides.any(first => sides.any(second => first.crosses(second)))
 }
 
 fn Segment.crosses(self, other: Segment) -> Bool {
@@ -66,6 +70,10 @@ fn Segment.side_of(self, point: Point) -> F64 {
 
 fn Segment.separates_ends_of(self, other: Segment) -> Bool {
   @side_of(other.from) * @side_of(other.to) < 0.0
+}
+
+fn edges(corners: [Point]) -> List<Segment> {
+  List.filled_by(corners.size, index => edge(corners, index))
 }
 
 fn edge(corners: [Point], index: Size) -> Segment {

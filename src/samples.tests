@@ -44,7 +44,7 @@ pub fn random_aircraft(edit rng: Rng, most_corners: Int = 32) -> Aircraft {
 
 fn random_outline(edit rng: Rng, most_corners: Int) -> Outline {
   length = rng.between(10_000, 80_000)
-  width = rng.between(0, 8000)
+  width = rng.between(1000, 8000)
   doors = List.filled_by(rng.between(1, 4), i => Door {
     name: "L{i}",
     aft: rng.between(width.ceil_div(2), length - width.ceil_div(2)),
