@@ -862,6 +862,27 @@ test "the server won't start with a wing or an engine that has no area" with sce
   expect_no_start(shape, flat, [part, "has no area"])
 }
 
+test "the server won't start with a shape that crosses or touches itself at a corner"
+    with scenarios {
+  tangled = each(
+    "[11200, 4550], [13400, 5750], [15600, 6950], [15600, 4550], [11200, 6950]",
+    "[11200, 4550], [15600, 4550], [15600, 6950], [13400, 4550], [11200, 6950]",
+  )
+  expect_no_start(samples.a320_engine, tangled, ["engines", "edges that cross or touch"])
+}
+
+test "a corner along an edge, or one that's repeated, leaves a shape as it was" with scenarios {
+  engine = each(
+    "[11200, 4550], [11200, 5750], [11200, 6950], [15600, 6950], [15600, 4550]",
+    "[11200, 4550], [11200, 6950], [11200, 6950], [15600, 6950], [15600, 4550], [11200, 4550]",
+  )
+  edited = samples.fleet_file.replace(samples.a320_engine, engine)
+  scenarios.run(main, settings: arguments, files: [("fleet.json", edited)], () => {
+    carry_out([select_a320, "dock L1"])
+    expect ask("a", "status").contains("cross=yes {at_a320_door}")
+  })
+}
+
 // ## Flights
 
 test "an aircraft has one flight at a time, and can't depart while it's open" with scenarios {
