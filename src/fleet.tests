@@ -103,6 +103,30 @@ test "every shape that's accepted has an area, and that's enough for a triangle"
   }
 }
 
+// Walks the boundary of a small shape, in steps so short that any two edges that meet do so on a
+// step. On this grid they meet at a half, third, quarter, fifth, sixth or eighth of their length.
+fn goes_round_without_meeting_itself(shape: [(Int, Int)]) -> Bool {
+  var visited = Set<(Int, Int)>()
+  for index, from in shape {
+    to = shape[(index + 1) % shape.size]
+    if to == from { continue }
+    for step in 0..120 {
+      spot = (120 * from.0 + step * (to.0 - from.0), 120 * from.1 + step * (to.1 - from.1))
+      if not visited.add(spot) { return false }
+    }
+  }
+
+  not visited.is_empty()
+}
+
+test "a shape is accepted exactly when a walk round it passes no point twice" (seed: u32) {
+  var rng = random.new(seed)
+  for _ in 0..100 {
+    shape = small_shape(edit rng)
+    expect is_accepted_stretched(shape, edit rng) == goes_round_without_meeting_itself(shape)
+  }
+}
+
 test "an outline may be as large as its limits, and no larger" {
   (extra, is_accepted) = each((0, true), (1, false))
 
