@@ -54,7 +54,8 @@ doors on the left side with their sills' heights when the cabin is full and empt
 wing and engines as polygons. A corner is `[aft of the nose, out from the center line]`.
 If the file has a mistake, the server says what's wrong and exits with 2. In particular:
 - A fuselage has to be at least 1000 wide, and each wing and engine has to have some area.
-- List the corners in order round the shape, since a polygon whose edges cross is rejected.
+- A shape's boundary may not cross or touch itself, so list its corners in order round it. A corner
+  along a straight edge is fine. So is one that's repeated at once, or the first one again at the end.
 
 ## The protocol
 Each request is a line, and gets one line back: `ok …`, or `error WORD: …`, which means that nothing

@@ -15,9 +15,8 @@ pub type Width = Length where it >= 1000, "must be at least 1000"
 // Each corner is a distance aft of the nose, and a distance out from the center line.
 pub type Polygon = List<(Length, Length)>
   where 3 <= it.size <= 32, "must have 3 to 32 corners",
-    not geometry.has_crossing_edges(to_points(it)),
-    "has edges that cross, so its corners are out of order",
-    geometry.has_area(to_points(it)), "has no area"
+    not geometry.are_in_line(to_points(it)), "has no area",
+    not geometry.meets_itself(to_points(it)), "has edges that cross or touch"
 
 // These are whole numbers, and small enough that rounding can't change the checks on a shape.
 fn to_points(corners: [(Length, Length)]) -> List<Point> {

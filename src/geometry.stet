@@ -49,16 +49,23 @@ pub fn Segment.distance_to_polygon(self, corners: [Point]) -> F64 {
   nearest
 }
 
-pub fn has_area(corners: [Point]) -> Bool {
-  edges(corners).sum(side => side.side_of(corners[0])) != 0.0
+pub fn are_in_line(corners: [Point]) -> Bool {
+  edges(corners).all(side => corners.all(corner => side.side_of(corner) == 0.0))
 }
 
-// Edges that only touch don't count, so a corner may be repeated.
-pub fn has_crossing_edges(corners: [Point]) -> Bool {
-  sides = edges(corners)
+// Whether a polygon's boundary crosses or touches itself: two edges cross, or a corner is on more
+// than its own two. A corner that's repeated at once makes no edge.
+pub fn meets_itself(corners: [Point]) -> Bool {
+  sides = edges(corners).filter(side => side.from != side.to)
   sides.any(first => sides.any(second => first.crosses(second)))
+    or corners.any(corner => sides.count(side => side.has(corner)) > 2)
 }
 
+fn Segment.has(self, point: Point) -> Bool {
+  @side_of(point) == 0.0 and (point - @from).dot(point - @to) <= 0.0
+}
+
+// Segments that only touch don't count.
 fn Segment.crosses(self, other: Segment) -> Bool {
   @separates_ends_of(other) and other.separates_ends_of(self)
 }
