@@ -100,7 +100,8 @@ fn main() {
   var operator = watchers.pop() else panic("there are watchers"), heard = List<Text>()
   for (lines, last) in [
     ("select BIG 0 0 0\ndepart\n", "departed"),
-    ("select BIG -60000 20000 10\nnudge swing -90\n", "stopped"),
+    ("select BIG 0 0 0\nselect BIG 200000 -200000 180\nnudge swing -90\n", "stopped"),
+    ("select BIG -60000 20000 10\n", "selected"),
     ("nudge reach 33000\n", "stopped"),
     ("dock L0\n", "ready"),
     ("nudge reach -30000\n", "stopped"),
@@ -115,7 +116,8 @@ fn main() {
     heard.append(events_until(edit operator, last))
   }
 
-  expected = "selected blocked departed selected nudging stopped nudging stopped "
+  expected = "selected blocked departed selected blocked selected nudging stopped "
+    + "selected nudging stopped "
     + "approaching slowing docked ready undocked nudging stopped "
     + "notice approaching notice slowing docked ready notice "
     + "door notice {"door ".repeat(16)}hold notice resume notice "
