@@ -42,11 +42,10 @@
 - The clock doesn't make up lost time, so the bridge stands still while the server is busy.
 - There's no sign-in, so anyone who can connect may command the bridge.
 - There's no heartbeat. A watcher learns that the server has gone only by its connection closing.
-- Nothing is saved. After a restart the bridge is parked, even if a door was open, the gate is empty,
-  no flight is open, no `autopark` order stands, and dockings count from 1.
+- Nothing is saved, so after a restart dockings count from 1.
 - The bridge's size, speeds, clearance and slope are the figures in README.md.
-- An aircraft arrives full, with its doors closed. A name that isn't in the fleet is refused, and an
-  empty gate still counts as empty.
+- An aircraft arrives with its doors closed. A name that isn't in the fleet gets `error unknown_aircraft`,
+  even at an occupied gate.
 - A stop's figures are compared as numbers, so `0.00` doesn't correct `0`, and a skew of -180 does
   correct one of 180.
 - Room to swing means a full circle, so a stop within it blocks the gate even behind the pivot. At a

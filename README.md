@@ -141,6 +141,27 @@ ahead of any notice. Giving or withdrawing it has no event.
 | `blocked` | The aircraft has blocked the gate. It's the last event of that `select` before any `notice`, and `selected` is the first |
 | `selected`, `departed`, `door open`, `door closed` | A caller has said so. A named door is given as `at=L2` |
 
+## Limits
+Each of these is as intended, and callers have to allow for it.
+- **A door that's reported without its name doesn't begin a flight.** The screens go on saying `wait`,
+  and once that door is shut a `park`, `dock` or `nudge` is accepted, though people may have walked on.
+- **A door that's shut and at once reopened still sets off an order.** The bridge stops short of the
+  open door, undocked, and its floor no longer follows the sill. It can't dock until the door is shut
+  again, and the order is used up.
+- **An order can wait forever, and no event says so.** It waits for a `finish` that nobody sends, or for
+  a door that was reported open both with and without its name, and closed only one way.
+- **A restart forgets an aircraft that's still there,** with its doors, load, flight and order, and the
+  bridge counts as parked. Report the aircraft and any open door again before moving it.
+- **An aircraft that isn't in the fleet has no clearance.** Its `select` is refused, and doesn't stop
+  the bridge or block the gate.
+- **A docked bridge's stop can't be corrected.** It has to leave the door first, going by the old stop.
+- **`finish` names no flight,** so a late repeat ends the next one, and the tunnel's protection with it.
+  With an order standing, the bridge then leaves as soon as the doors are shut.
+- **An aircraft arrives full.** `load` is refused before `select`, so send it afterward. Until then the
+  bridge goes by the full cabin's sill, and may invite passengers onto a floor that's below the real one.
+- **Nothing halts the floor while it follows the sill,** not even `stop`. Only another `load` puts a
+  mistyped one right.
+
 ## What's proved
 These hold for any outlines and any commands, in any order, until the server stops. A restart forgets
 the aircraft, its open doors, the flight and any order to park. They go by what callers have reported,
@@ -157,7 +178,7 @@ and src/reports.stet, and `stet prove --list-claims` lists them.
   Each move is then refused as `in_use`. A `door open` that names no door never starts this protection.
 - The bridge only moves between poses that have passed the clearance check, which measures its distance
   from the fuselage and from each wing and engine. That check is made at run time: when an aircraft
-  arrives, and for every tick of a move before the move starts.
+  arrives or its stop is corrected, and for every tick of a move before the move starts.
 - The gate is blocked exactly when the bridge's pose fails that check, or the stop is measured to leave
   no room to swing. The bridge then doesn't move at all, and each move is refused as `blocked`.
 - No tick moves the bridge further than its speed allows in a tenth of a second. That speed is the

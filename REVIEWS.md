@@ -1,5 +1,9 @@
 # Reviews
 
+Nothing below is still open. Both bugs are fixed. For questions 1 and 5, an order now waits for any open
+flight. For 7 a stop can be corrected, and for 11 a typo keeps its connection. The owner settled the
+others as built, and README.md lists them under Limits.
+
 ## 2027-01-08, at be1c47a
 One small bug, in checking the fleet file. None in the bridge's moves, reports, notices or `autopark`.
 
