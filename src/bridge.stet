@@ -380,7 +380,7 @@ pub fn Bridge.obey(edit self, command: Command, outlines: [Outline]) fails Refus
   match command {
     :select(name, stop) => {
       outline = outlines.first_where(each => each.name == name) else fail Refusal.unknown_aircraft
-      @select(Aircraft(outline, stop))
+      @select(outline, stop)
     }
     :depart => @depart()
     :dock(name) => @dock(name)
@@ -426,9 +426,7 @@ pub fn Bridge.obey(edit self, command: Command, outlines: [Outline]) fails Refus
 spec fn Bridge.must_accept(self, command: Command, outlines: [Outline]) -> Bool {
   match command {
     :select(name, stop) => outlines.first_where(each => each.name == name) is some(outline)
-      and if @aircraft is some(present) {
-        present.outline == outline and present.stop != stop and @motion is not :docked(_)
-      }
+      and @can_select(outline, stop)
     :depart => @aircraft is not none
       and (@is_parked() or @is_blocked)
       and @open_doors.is_empty()
@@ -443,6 +441,11 @@ spec fn Bridge.must_accept(self, command: Command, outlines: [Outline]) -> Bool 
     :finish_flight => @stage is :waiting(_) | :begun(_)
     :autopark_on => @motion is :docked(_)
   }
+}
+
+spec fn Bridge.can_select(self, outline: Outline, stop: Stop) -> Bool {
+  present = @aircraft else return true
+  present.outline == outline and present.stop != stop and @motion is not :docked(_)
 }
 
 spec fn Bridge.can_dock(self, name: Name) -> Bool {
@@ -485,15 +488,18 @@ spec fn Bridge.goes_straight_in_if_lined_up(self) -> Bool {
 
 // Places an aircraft at an empty gate, or corrects the stop of the one that's there. It's there
 // whatever we answer, so it's never refused for being too close.
-fn Bridge.select(edit self, take arrival: Aircraft) {
+fn Bridge.select(edit self, outline: Outline, stop: Stop) {
+  claim succeeds == (old self).can_select(outline, stop)
+
   if @aircraft is some(present) {
-    is_correction = arrival.outline == present.outline and arrival.stop != present.stop
+    is_correction = outline == present.outline and stop != present.stop
     if not is_correction or @motion is :docked(_) { fail Refusal.occupied }
   } else {
     @load = 100
   }
 
   @stop()  // No route has been checked against this stop.
+  arrival = Aircraft(outline, stop)
   @is_blocked = not clearance.leaves_room_to_swing(arrival) or not is_clear(arrival, @pose)
   @aircraft = arrival
 }
