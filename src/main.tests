@@ -4,37 +4,9 @@ import server/scenarios {
   checkpoint, close, kill, run_command, send_sigterm, start, wait, write_bytes,
 }
 import ./samples
-
-const arguments: [Str; 4] = ["--listen", "127.0.0.1:8090", "--fleet", "fleet.json"]
-
-fn with_server(scenario: fn()) {
-  scenarios.run(main, settings: arguments, files: [("fleet.json", samples.fleet_file)], scenario)
-}
-
-// Sends a line on the named connection, which stays open, and returns the lines that come back.
-fn ask(connection: Str, line: Str) -> Text {
-  write_bytes(connection, "{line}\n", 1s).bytes().utf8_lossy().trim_end()
-}
-
-// The lines that have arrived on a connection since it was last read.
-fn heard(connection: Str) -> List<Text> {
-  write_bytes(connection, "", 1s).bytes().utf8_lossy().lines().map(line => copy line)
-}
-
-// Like `ask`, but it leaves out an error's explanation.
-fn verdict(connection: Str, line: Str) -> Text { ask(connection, line).cut(':').0 }
-
-fn status(field: Str) -> Text {
-  reply = ask("status", "status")
-  reply.words().filter_map(word => word.strip_prefix("{field}=")).first() else panic("{reply}")
-}
-
-const select_a320 = "select A320 15000 18000 0"
-const at_a320_door = "swing=35.90 reach=24689 height=3380 slope=-2.51"
-
-// Sends commands that should all be accepted.
-fn order(lines: [Str]) {
-  for line in lines { expect ask("operator", line) == "ok" }
+import ./scenes/helpers {
+  arguments, ask, at_a320_door, carry_out, expect_events, expect_ok, expect_shown, heard, is_closed,
+  select_a320, status, verdict, with_server,
 }
 
 test "the bridge starts parked" with scenarios {
@@ -75,7 +47,7 @@ test "the bridge won't drive into an aircraft that stopped too close, or before 
   with_server(() => {
     (reach, stop, reason) =
       each((0, "10000 9000 0", "blocked"), (100, "15000 18000 0", "wing_clearance"))
-    order(["nudge reach {reach}"])
+    expect_ok(["nudge reach {reach}"])
     wait(1s)
     _ = ask("a", "select A320 {stop}")
     expect verdict("a", "nudge reach 30000") == "error {reason}"
@@ -84,9 +56,9 @@ test "the bridge won't drive into an aircraft that stopped too close, or before 
 
 test "an aircraft that leaves no room to swing blocks the gate until it departs" with scenarios {
   with_server(() => {
-    _ = ask("board", "watch")
+    _ = ask("watcher", "watch")
     expect ask("a", "select A320 10000 9000 0") == "ok blocked"
-    expect heard("board") == ["event selected aircraft=A320", "event blocked"]
+    expect heard("watcher") == ["event selected aircraft=A320", "event blocked"]
     expect ["bridge", "cross", "aircraft", "blocked"].map(field => status(field))
       == ["parked", "no", "A320", "yes"]
     for line in ["nudge reach 20000", "nudge height 10", "dock L1", "park"] {
@@ -102,65 +74,65 @@ test "an aircraft that leaves no room to swing blocks the gate until it departs"
       expect verdict("a", line) == "error occupied"
     }
 
-    order(["load 50", "stop", "depart", select_a320])
+    expect_ok(["load 50", "stop", "depart", select_a320])
     expect not ask("a", "status").contains("blocked")
-    expect heard("board") == ["event departed", "event selected aircraft=A320"]
+    expect heard("watcher") == ["event departed", "event selected aircraft=A320"]
   })
 }
 
 test "an aircraft that's clear of a bridge that isn't parked is served as usual" with scenarios {
   with_server(() => {
-    _ = ask("board", "watch")
-    order(["nudge reach 100"])
+    _ = ask("watcher", "watch")
+    expect_ok(["nudge reach 100"])
     wait(1s)
-    order([select_a320])
+    expect_ok([select_a320])
     expect verdict("a", "nudge reach 30000") == "error wing_clearance"
     expect verdict("a", "depart") == "error not_parked"
-    order(["dock L1"])
+    expect_ok(["dock L1"])
     wait(80s)
-    expect heard("board").last() == "event ready docking=1 {at_a320_door}"
+    expect heard("watcher").last() == "event ready docking=1 {at_a320_door}"
   })
 }
 
 test "an aircraft's arrival stops a move" with scenarios {
   with_server(() => {
-    order(["nudge swing -90"])
+    expect_ok(["nudge swing -90"])
     wait(10s)
-    _ = ask("board", "watch")
-    order([select_a320])
+    _ = ask("watcher", "watch")
+    expect_ok([select_a320])
     swing = status("swing")
     wait(60s)
-    expect heard("board") == ["event selected aircraft=A320", "event stopped"]
+    expect heard("watcher") == ["event selected aircraft=A320", "event stopped"]
     expect status("swing") == swing
-    order(["dock L1"])
+    expect_ok(["dock L1"])
     wait(100s)
-    expect heard("board").last() == "event ready docking=1 {at_a320_door}"
+    expect heard("watcher").last() == "event ready docking=1 {at_a320_door}"
   })
 }
 
 test "an arrival that stops a move and blocks the gate reports the block last" with scenarios {
   with_server(() => {
-    order(["nudge reach 20000"])
+    expect_ok(["nudge reach 20000"])
     wait(1s)
-    _ = ask("board", "watch")
+    _ = ask("watcher", "watch")
     expect ask("a", "select A320 10000 9000 0") == "ok blocked"
-    expect heard("board") == ["event selected aircraft=A320", "event stopped", "event blocked"]
+    expect heard("watcher") == ["event selected aircraft=A320", "event stopped", "event blocked"]
   })
 }
 
 test "an aircraft that stops against the extended bridge may depart once its doors are closed"
     with scenarios {
   with_server(() => {
-    order(["nudge reach 30000"])
+    expect_ok(["nudge reach 30000"])
     wait(61s)
     expect ask("a", select_a320) == "ok blocked"
     door = each("", " L1")
-    order(["door open{door}"])
+    expect_ok(["door open{door}"])
     expect verdict("a", "park") == "error blocked"
     expect verdict("a", "depart") == "error door_open"
-    order(["door closed{door}", "depart"])
+    expect_ok(["door closed{door}", "depart"])
     expect status("reach") == "42000"
-    order(["park"])
+    expect_ok(["park"])
     wait(61s)
     expect status("bridge") == "parked"
   })
@@ -214,7 +186,7 @@ test "any caller can stop the bridge, and no aircraft leaves until it's parked" 
     reach = status("reach")
     wait(10s)
     expect status("reach") == reach and reach != "12000" and reach != "17000"
-    order([select_a320])
+    expect_ok([select_a320])
     expect verdict("a", "depart") == "error not_parked"
   })
 }
@@ -263,20 +235,20 @@ test "a dock from just short of the door, or just below it, goes straight in" wi
   with_server(() => {
     (nudge, least_reach) = each(("reach -100", 24_589), ("height -100", 24_689))
     for line in [select_a320, "dock L1", "nudge {nudge}"] {
-      order([line])
+      expect_ok([line])
       wait(80s)
     }
 
-    _ = ask("board", "watch")
+    _ = ask("watcher", "watch")
     since = checkpoint()
-    order(["dock L1"])
+    expect_ok(["dock L1"])
     while status("cross") == "no" {
       wait(50ms)
       expect checkpoint().at - since.at < 2000
       expect status("reach").to_int() is some(reach) and least_reach <= reach <= 24_689
     }
 
-    expect heard("board") == [
+    expect heard("watcher") == [
       "event approaching at=L1",
       "event docked at=L1 docking=2",
       "event ready docking=2 {at_a320_door}",
@@ -284,11 +256,11 @@ test "a dock from just short of the door, or just below it, goes straight in" wi
 
     // A millimeter further from the sill, it first backs out of the slow zone.
     for line in ["nudge height -101", "dock L1"] {
-      order([line])
+      expect_ok([line])
       wait(80s)
     }
 
-    expect heard("board") == [
+    expect heard("watcher") == [
       "event undocked docking=2",
       "event nudging",
       "event stopped",
@@ -326,9 +298,9 @@ test "of callers that ask to dock at once, just one starts the bridge" with scen
 
 test "with the door open, the bridge follows the sill and does nothing else" with scenarios {
   with_server(() => {
-    order([select_a320, "dock L1"])
+    expect_ok([select_a320, "dock L1"])
     wait(80s)
-    order(["door open"])
+    expect_ok(["door open"])
     reach = status("reach")
     for line in [
       "park", "dock L4", "nudge reach -1", "nudge swing -1", "nudge height 1", "depart",
@@ -336,45 +308,45 @@ test "with the door open, the bridge follows the sill and does nothing else" wit
       expect verdict("a", line) == "error door_open"
     }
 
-    order(["stop", "load 40"])
+    expect_ok(["stop", "load 40"])
     wait(1s)
     expect [status("height"), status("sill"), status("reach")] == ["3440", "3440", reach]
-    order(["load 90"])
+    expect_ok(["load 90"])
     wait(1s)
     expect status("height") == "3390"
-    order(["door closed", "park"])
+    expect_ok(["door closed", "park"])
   })
 }
 
 test "with two doors open, the bridge waits for both to close" with scenarios {
   with_server(() => {
-    order(["select B789 15000 18000 0", "dock L2"])
+    expect_ok(["select B789 15000 18000 0", "dock L2"])
     wait(120s)
-    _ = ask("board", "watch")
-    order(["door open L2", "door open L1"])
-    expect heard("board") == ["event door open at=L2", "event door open at=L1"]
+    _ = ask("watcher", "watch")
+    expect_ok(["door open L2", "door open L1"])
+    expect heard("watcher") == ["event door open at=L2", "event door open at=L1"]
     expect [status("door"), status("open")] == ["open", "L1,L2"]
 
-    order(["door closed L1", "door closed"])
-    expect heard("board") == ["event door closed at=L1"]
+    expect_ok(["door closed L1", "door closed"])
+    expect heard("watcher") == ["event door closed at=L1"]
     expect verdict("a", "park") == "error door_open"
     expect verdict("a", "door closed L4") == "error unknown_door"
     expect verdict("a", "door open L4") == "error unknown_door"
 
-    order(["door closed L2"])
+    expect_ok(["door closed L2"])
     expect status("door") == "closed" and not ask("a", "status").contains("open")
-    order(["park"])
+    expect_ok(["park"])
   })
 }
 
 test "closing a named door leaves the unnamed one open" with scenarios {
   with_server(() => {
-    order([select_a320, "dock L1"])
+    expect_ok([select_a320, "dock L1"])
     wait(80s)
-    order(["door open"])
-    _ = ask("board", "watch")
-    order(["door closed L1"])
-    expect heard("board").is_empty()
+    expect_ok(["door open"])
+    _ = ask("watcher", "watch")
+    expect_ok(["door closed L1"])
+    expect heard("watcher").is_empty()
     expect status("door") == "open" and not ask("a", "status").contains("open=")
     expect verdict("a", "park") == "error door_open"
   })
@@ -382,7 +354,7 @@ test "closing a named door leaves the unnamed one open" with scenarios {
 
 test "when one crew closes its door as another opens theirs, the bridge stays" with scenarios {
   with_server(() => {
-    order([select_a320, "door open L1"])
+    expect_ok([select_a320, "door open L1"])
     replies = simulate(
       only: [],
       () => tasks.all(() => ask("a", "door closed L1"), () => ask("b", "door open L4")),
@@ -394,7 +366,7 @@ test "when one crew closes its door as another opens theirs, the bridge stays" w
 
 test "a door report names one door at most, by a well-formed name" with scenarios {
   with_server(() => {
-    order([select_a320])
+    expect_ok([select_a320])
     for line in ["door", "door L1", "door open L1 L4", "door closed L1,L4"] {
       expect ask("a", line) == "error usage: door open|closed [DOOR]"
     }
@@ -411,14 +383,14 @@ test "the bridge is free exactly when every door's own latest report is that it'
   reports: [(AnyDoor, Bool); 8],
 ) with scenarios {
   with_server(() => {
-    order(["select B789 15000 18000 0"])
-    _ = ask("board", "watch")
+    expect_ok(["select B789 15000 18000 0"])
+    _ = ask("watcher", "watch")
     var open = Set<AnyDoor>()
     for (door, is_open) in reports {
       words = if is_open { "door open" } else { "door closed" }
       has_changed = if is_open { open.add(door) } else { open.swap_remove(door) }
-      order([words + door.in_request])
-      expect heard("board").join("\n")
+      expect_ok([words + door.in_request])
+      expect heard("watcher").join("\n")
         == if has_changed { "event {words}{door.in_event}" } else { "" }
 
       fields = match (open.has(:first), open.has(:second)) {
@@ -436,14 +408,14 @@ test "the bridge is free exactly when every door's own latest report is that it'
 
 test "a door that opens while the bridge is retracting stops it" with scenarios {
   with_server(() => {
-    order([select_a320, "dock L1"])
+    expect_ok([select_a320, "dock L1"])
     wait(80s)
-    order(["park"])
+    expect_ok(["park"])
     wait(2s)
-    order(["door open"])
+    expect_ok(["door open"])
     reach = status("reach")
     wait(10s)
-    order(["door closed"])
+    expect_ok(["door closed"])
     wait(10s)
     expect [status("bridge"), status("reach")] == ["stopped", reach]
   })
@@ -451,7 +423,7 @@ test "a door that opens while the bridge is retracting stops it" with scenarios 
 
 test "when one caller parks as another opens the door, the bridge doesn't leave" with scenarios {
   with_server(() => {
-    order([select_a320, "dock L1"])
+    expect_ok([select_a320, "dock L1"])
     wait(80s)
     (parking, opening) =
       simulate(only: [], () => tasks.all(() => verdict("a", "park"), () => ask("b", "door open")))
@@ -467,7 +439,7 @@ test "the door and the load belong to an aircraft, and each arrives full" with s
       expect verdict("a", line) == "error no_aircraft"
     }
 
-    order([select_a320, "load 0", "depart", select_a320])
+    expect_ok([select_a320, "load 0", "depart", select_a320])
     expect status("load") == "100"
     expect ask("a", "load 101") == "error usage: load PERCENT"
   })
@@ -475,7 +447,7 @@ test "the door and the load belong to an aircraft, and each arrives full" with s
 
 test "nobody may cross until the floor has caught up with a sill that jumps" with scenarios {
   with_server(() => {
-    order(["select B789 10000 22000 0", "dock L1"])
+    expect_ok(["select B789 10000 22000 0", "dock L1"])
     expect status("cross") == "no"
     wait(80s)
     expect status("cross") == "yes"
@@ -488,21 +460,21 @@ test "nobody may cross until the floor has caught up with a sill that jumps" wit
 
 test "a watcher follows a whole turnaround, and other callers aren't sent it" with scenarios {
   with_server(() => {
-    expect ask("board", "watch").starts_with("ok bridge=parked cross=no")
-    order([select_a320, "dock L1"])
+    expect ask("watcher", "watch").starts_with("ok bridge=parked cross=no")
+    expect_ok([select_a320, "dock L1"])
     wait(80s)
-    order(["door open"])
+    expect_ok(["door open"])
 
     // The floor keeps up with the first two, which each lift the sill by 20, but not with the last.
     for load in [80, 60, 0] {
-      order(["load {load}"])
+      expect_ok(["load {load}"])
       wait(1s)
     }
 
-    order(["door closed", "park"])
+    expect_ok(["door closed", "park"])
     wait(80s)
-    order(["depart"])
-    expect heard("board") == [
+    expect_ok(["depart"])
+    expect heard("watcher") == [
       "event selected aircraft=A320",
       "event approaching at=L1",
       "event slowing",
@@ -526,11 +498,11 @@ test "a later docking's events carry its number, the true reasons and the real p
   with_server(() => {
     // Turned side on, the aircraft has its door's berth straight ahead, at a reach of 17,000. There
     // the floor is too steep for the full cabin's sill, at 2540, but not for the empty one's.
-    order(["select E175 20055 4300 -90", "load 0", "dock L1"])
+    expect_ok(["select E175 20055 4300 -90", "load 0", "dock L1"])
     wait(60s)
-    _ = ask("board", "watch")
+    _ = ask("watcher", "watch")
     for line in ["nudge reach -100", "dock L1", "door open", "load 100"] {
-      order([line])
+      expect_ok([line])
       wait(60s)
     }
 
@@ -538,11 +510,11 @@ test "a later docking's events carry its number, the true reasons and the real p
       == "ok bridge=docked at=L1 docking=2 cross=no reason=slope swing=0.00 "
         + "reach=17000 height=2540 slope=-8.59 aircraft=E175 gap=50 door=open load=100 sill=2540"
     for line in ["load 0", "door closed", "park"] {
-      order([line])
+      expect_ok([line])
       wait(5s)
     }
 
-    expect heard("board") == [
+    expect heard("watcher") == [
       "event undocked docking=1",
       "event nudging",
       "event stopped",
@@ -575,8 +547,8 @@ test "a watcher that joins amid changes is sent just those that came after its s
         () => ask("second", "watch"),
       ),
     )
-    for (board, reply) in [("first", first), ("second", second)] {
-      lines = reply.lines().map(line => copy line) + heard(board)
+    for (watcher, reply) in [("first", first), ("second", second)] {
+      lines = reply.lines().map(line => copy line) + heard(watcher)
       missed = match lines[0].cut_text(" door=").1 else "" {
         "" => 0
         "closed load=100" => 1
@@ -592,13 +564,13 @@ test "a watcher that joins amid changes is sent just those that came after its s
 
 test "a watcher that comes late gets the status, and no second ready report" with scenarios {
   with_server(() => {
-    order([select_a320, "dock L1"])
+    expect_ok([select_a320, "dock L1"])
     close("operator")  // The move goes on without whoever asked for it.
     wait(80s)
-    expect ask("board", "watch").starts_with("ok bridge=docked at=L1 docking=1 cross=yes")
+    expect ask("watcher", "watch").starts_with("ok bridge=docked at=L1 docking=1 cross=yes")
     wait(1h, jumps: 10)
-    order(["door open"])
-    expect heard("board") == ["event door open"]
+    expect_ok(["door open"])
+    expect heard("watcher") == ["event door open"]
   })
 }
 
@@ -620,8 +592,8 @@ test "a watcher's own commands are answered in order with their reports" with sc
 
 test "all watchers hear the same reports when callers act at once" with scenarios {
   with_server(() => {
-    for board in ["first", "second"] { _ = ask(board, "watch") }
-    order([select_a320])
+    for watcher in ["first", "second"] { _ = ask(watcher, "watch") }
+    expect_ok([select_a320])
     simulate(only: [], () => {
       _ = tasks.all(() => ask("a", "dock L1"), () => ask("b", "dock L1"), () => ask("c", "load 50"))
       wait(80s)
@@ -636,7 +608,7 @@ test "all watchers hear the same reports when callers act at once" with scenario
 test "a watcher that stops reading delays nobody, and is told when it has missed reports"
     with scenarios {
   with_server(() => {
-    order([select_a320])
+    expect_ok([select_a320])
     _ = ask("slow", "watch")
     for _ in 0..20 {
       expect ask("a", "door open\ndoor closed\n".repeat(500)) == "ok\n".repeat(1000).trim_end()
@@ -665,14 +637,12 @@ test "an unknown command or a very long line closes the connection" with scenari
   })
 }
 
-fn is_closed(connection: Str) -> Bool { write_bytes(connection, "", 1s).is_closed() }
-
 test "a typo cuts off neither the operator of a moving bridge nor a watcher" with scenarios {
   with_server(() => {
-    order(["nudge reach 5000"])
-    _ = ask("board", "watch")
+    expect_ok(["nudge reach 5000"])
+    _ = ask("watcher", "watch")
     expect ask("operator", "STOP") == "error unknown_command: there's no such command"
-    expect ask("board", "hello") == "error unknown_command: there's no such command"
+    expect ask("watcher", "hello") == "error unknown_command: there's no such command"
     expect ask("operator", "status").starts_with("ok bridge=nudging")
     expect_events("stop", ["stopped"])
     expect status("reach").to_int() is some(reach) and 12_000 < reach < 17_000
@@ -752,8 +722,8 @@ test "15 silent minutes end a connection, unless it's watching" with scenarios {
   with_server(() => {
     expect not is_closed("mute")
     for caller in ["quiet", "talker"] { _ = ask(caller, "status") }
-    _ = ask("board", "watch")
-    callers = ["mute", "quiet", "talker", "board"]
+    _ = ask("watcher", "watch")
+    callers = ["mute", "quiet", "talker", "watcher"]
 
     wait(14m + 50s)
     expect callers.filter(caller => is_closed(caller)).is_empty()
@@ -767,8 +737,8 @@ test "15 silent minutes end a connection, unless it's watching" with scenarios {
     wait(10s)
     expect is_closed("talker")
 
-    order([select_a320])
-    expect heard("board") == ["event selected aircraft=A320"]
+    expect_ok([select_a320])
+    expect heard("watcher") == ["event selected aircraft=A320"]
   })
 }
 
@@ -786,7 +756,7 @@ test "a silent minute partway through a line ends even a watcher, and the line i
 
 test "a line that's cut off by a disconnection isn't obeyed" with scenarios {
   with_server(() => {
-    order([select_a320])
+    expect_ok([select_a320])
     _ = write_bytes("a", "load 10", 1s)  // It was going to be 100.
     close("a")
     wait(1s)
@@ -803,7 +773,7 @@ test "a line may have 256 bytes, and no more" with scenarios {
 
 test "a shutdown doesn't wait for an idle caller or a watcher" with scenarios {
   with_server(() => {
-    expect ask("board", "watch").starts_with("ok")
+    expect ask("watcher", "watch").starts_with("ok")
     expect ask("a", "status").starts_with("ok")
     since = checkpoint()
     send_sigterm()
@@ -816,7 +786,7 @@ test "a faster bridge reports every tick's changes, and a restart forgets everyt
     with scenarios {
   with_server(() => {
     _ = ask("slow", "watch")
-    order([select_a320, "dock L1", "load 0"])
+    expect_ok([select_a320, "dock L1", "load 0"])
     wait(80s)
     events = heard("slow")
     expect events.size == 6 and events[5].starts_with("event ready docking=1")
@@ -851,7 +821,7 @@ test "the server won't start with a fuselage under 1000 wide" with scenarios {
 
 test "the server starts with a fuselage that's just 1000 wide" with scenarios {
   narrow = samples.fleet_file.replace("3950", "1000")
-  scenarios.run(main, settings: arguments, files: [("fleet.json", narrow)], () => order([
+  scenarios.run(main, settings: arguments, files: [("fleet.json", narrow)], () => expect_ok([
     select_a320,
   ]))
 }
@@ -887,9 +857,9 @@ test "a corner along an edge, or one that's repeated, leaves a shape as it was" 
 
 test "an aircraft has one flight at a time, and can't depart while it's open" with scenarios {
   with_server(() => {
-    order([select_a320])
+    expect_ok([select_a320])
     for opening in ["deplane BA431", "board BA432", "board BA432"] {
-      order([opening])
+      expect_ok([opening])
       close("operator")  // The flight outlasts whoever opened it.
       for line in [opening, "deplane QF9", "board QF9", "depart"] {
         expect verdict("a", line) == "error flight_open"
@@ -899,29 +869,29 @@ test "an aircraft has one flight at a time, and can't depart while it's open" wi
       expect verdict("a", "finish") == "error no_flight"
     }
 
-    order(["depart"])
+    expect_ok(["depart"])
   })
 }
 
 test "an open flight is the first reason that an aircraft can't depart" with scenarios {
   with_server(() => {
-    order([select_a320, "nudge reach 100"])
+    expect_ok([select_a320, "nudge reach 100"])
     wait(1s)
-    order(["door open", "board BA432"])
+    expect_ok(["door open", "board BA432"])
     for (reason, remedy) in [
       ("flight_open", "finish"),
       ("door_open", "door closed"),
       ("not_parked", "park"),
     ] {
       expect verdict("a", "depart") == "error {reason}"
-      order([remedy])
+      expect_ok([remedy])
     }
   })
 }
 
 test "opening or finishing a flight doesn't stop the bridge" with scenarios {
   with_server(() => {
-    order([select_a320, "dock L1", "deplane BA431", "finish", "board BA432"])
+    expect_ok([select_a320, "dock L1", "deplane BA431", "finish", "board BA432"])
     wait(80s)
     expect status("bridge") == "docked"
   })
@@ -929,7 +899,7 @@ test "opening or finishing a flight doesn't stop the bridge" with scenarios {
 
 test "of callers that open a flight at once, just one succeeds" with scenarios {
   with_server(() => {
-    order([select_a320])
+    expect_ok([select_a320])
     replies = simulate(only: [], () => tasks.map_index(3, i => verdict("{i}", "board BA{i}")))
     expect replies.sorted() == ["error flight_open", "error flight_open", "ok"]
   })
@@ -953,26 +923,18 @@ test "a refused request about a flight gives no event, and keeps the connection"
 
     expect verdict("a", "deplane {"A".repeat(32)}") == "error no_aircraft"
     expect verdict("a", "deplane {"A".repeat(33)}") == "error usage"
-    order([select_a320])
+    expect_ok([select_a320])
     expect heard("a") == ["event selected aircraft=A320"]
   })
-}
-
-// Like `order`, but each move, and any leveling, is left to end.
-fn carry_out(lines: [Str]) {
-  for line in lines {
-    order([line])
-    wait(if status("bridge") is "approaching" | "nudging" | "parking" { 120s } else { 6s })
-  }
 }
 
 test "once a flight has begun, the bridge only follows the sill until it's finished"
     with scenarios {
   with_server(() => {
     carry_out([select_a320, "dock L1"])
-    order(each(["door open L1", "deplane BA431"], ["board BA432", "door open L1"]))
+    expect_ok(each(["door open L1", "deplane BA431"], ["board BA432", "door open L1"]))
     for door in ["door open L1", "door closed L1"] {
-      order([door])
+      expect_ok([door])
       for line in ["park", "nudge height 0", "nudge reach 99999", "dock L1", "dock L4", "dock R9"] {
         expect ask("a", line) == "error in_use: there may be people in the tunnel"
       }
@@ -982,7 +944,7 @@ test "once a flight has begun, the bridge only follows the sill until it's finis
     expect verdict("a", "depart") == "error flight_open"
     carry_out(["stop", "load 0"])
     expect [status("bridge"), status("height")] == ["docked", "3480"]
-    order(["finish", "park"])
+    expect_ok(["finish", "park"])
   })
 }
 
@@ -990,18 +952,18 @@ test "a flight hasn't begun if its door was open only before it, or while crossi
     with scenarios {
   with_server(() => {
     carry_out([select_a320, "dock L1"])
-    order(["door open L1", "deplane BA431", "door closed L1", "finish", "board BA432"])
-    order(["nudge height 0", "load 0", "door open L1", "door closed L1"])
+    expect_ok(["door open L1", "deplane BA431", "door closed L1", "finish", "board BA432"])
+    expect_ok(["nudge height 0", "load 0", "door open L1", "door closed L1"])
     expect status("reason") == "step"
     wait(2s)
-    order(["park"])
+    expect_ok(["park"])
   })
 }
 
 test "a flight begins when the floor and the sill meet at an open door" with scenarios {
   with_server(() => {
     carry_out([select_a320, "dock L1"])
-    order(["board BA432", "load 0", "door open L1"])
+    expect_ok(["board BA432", "load 0", "door open L1"])
     expect verdict("a", "park") == "error door_open"
 
     // Either the sill drops to the rising floor for less than a tick, or the floor reaches it.
@@ -1031,13 +993,6 @@ test "when one caller parks as another lets passengers in, just one of those hap
 }
 
 // ## The notice
-
-// Checks the notice, both by itself and at the end of the status.
-fn expect_shown(shown: Str) {
-  expect ask("status", "notice") == "ok show={shown}"
-  reply = ask("status", "status")
-  expect if shown == "none" { not reply.contains("show") } else { reply.ends_with(" show={shown}") }
-}
 
 test "only a boarding that had begun shows as closed, until the next flight or the departure"
     with scenarios {
@@ -1079,18 +1034,12 @@ test "a refused depart or finish leaves a flight showing as closed" with scenari
   })
 }
 
-// Carries out a command, and checks the events that the watcher "board" is sent.
-fn expect_events(line: Str, events: [Str]) {
-  carry_out([line])
-  expect heard("board") == events.map(event => "event {event}")
-}
-
 test "a watcher is told each notice of a whole turn, after that change's other events"
     with scenarios {
   with_server(() => {
     expect_shown("none")
-    order([select_a320])
-    _ = ask("board", "watch")
+    expect_ok([select_a320])
+    _ = ask("watcher", "watch")
     waiting = "notice show=wait flight=BA431 for=deplaning"
     expect_events("deplane BA431", ["{waiting} why=bridge"])
     expect_events("dock L1", [
@@ -1115,7 +1064,7 @@ test "a watcher is told each notice of a whole turn, after that change's other e
 test "only the door that the bridge is docked at lets passengers in" with scenarios {
   with_server(() => {
     carry_out(["select B789 15000 18000 0", "dock L2", "board QF9"])
-    _ = ask("board", "watch")
+    _ = ask("watcher", "watch")
     expect_events("door open L1", ["door open at=L1"])
     expect_events("door open", ["door open"])
     expect status("cross") == "yes"
@@ -1129,7 +1078,7 @@ test "only the door that the bridge is docked at lets passengers in" with scenar
 test "a flight is paused when its door closes, and a step comes before the door" with scenarios {
   with_server(() => {
     carry_out([select_a320, "dock L1", "door open L1", "deplane BA431"])
-    _ = ask("board", "watch")
+    _ = ask("watcher", "watch")
     paused = "notice show=paused flight=BA431 for=deplaning"
     expect_events("door closed L1", ["door closed at=L1", "{paused} why=door"])
     expect_events("load 0", [
@@ -1146,7 +1095,7 @@ test "a flight is paused when its door closes, and a step comes before the door"
 test "a floor that gets too steep pauses a boarding, with no second ready" with scenarios {
   with_server(() => {
     carry_out(["select E175 20055 4300 -90", "load 0", "dock L1", "door open L1", "board AA7"])
-    _ = ask("board", "watch")
+    _ = ask("watcher", "watch")
     paused = "notice show=paused flight=AA7 for=boarding"
     expect_events("load 70", [
       "hold docking=1 reason=step",
@@ -1169,7 +1118,7 @@ test "the eta counts down in the bridge's own seconds, with no event" with scena
     kill()
     start(["--listen", "127.0.0.1:8090", "--fleet", "fleet.json", "--speed", "{speed}"])
     carry_out([select_a320, "dock L1", "board BA432"])
-    _ = ask("board", "watch")
+    _ = ask("watcher", "watch")
     waiting = "show=wait flight=BA432 for=boarding"
     expect_events("nudge reach -1050", [
       "undocked docking=1",
@@ -1178,10 +1127,10 @@ test "the eta counts down in the bridge's own seconds, with no event" with scena
       "stopped",
     ])
 
-    order(["dock L1"])
+    expect_ok(["dock L1"])
     wait(5s / speed - 100ms)  // Reading a reply takes 100 ms.
     expect ask("a", "notice\nstop\nfinish") == "ok {waiting} why=approaching eta=6\nok\nok"
-    expect heard("board") == [
+    expect heard("watcher") == [
       "event approaching at=L1",
       "event notice {waiting} why=approaching eta=11",
       "event stopped",
@@ -1194,12 +1143,12 @@ test "the eta counts down in the bridge's own seconds, with no event" with scena
 test "a flight may open at a blocked gate, and waits there" with scenarios {
   with_server(() => {
     expect ask("a", "select A320 10000 9000 0") == "ok blocked"
-    _ = ask("board", "watch")
+    _ = ask("watcher", "watch")
     expect_events("deplane BA431", ["notice show=wait flight=BA431 for=deplaning why=blocked"])
     expect_events("door open L1", ["door open at=L1"])
     expect_shown("wait flight=BA431 for=deplaning why=blocked")
     expect verdict("a", "depart") == "error flight_open"
-    order(["finish"])
+    expect_ok(["finish"])
     expect verdict("a", "depart") == "error door_open"
   })
 }
@@ -1229,7 +1178,7 @@ test "a screen is sent just the notices, from when it joins until it switches" w
     reply = ask("switching", "watch")
     expect reply.starts_with("ok bridge=parked") and reply.ends_with(" show=closed flight=BA432")
 
-    order(["depart"])
+    expect_ok(["depart"])
     expect heard("early") == notices
     expect heard("late") == notices[4..]
     expect heard("switching") == ["event departed", "event notice show=none"]
@@ -1290,7 +1239,7 @@ test "a watcher that keeps switching amid changes gets each notice once" with sc
 test "a screen outlasts a silent hour, and more of the other events than are kept" with scenarios {
   set_time_limit(120s)
   with_server(() => {
-    order([select_a320])
+    expect_ok([select_a320])
     _ = ask("screen", "watch notices")
     for _ in 0..11 { _ = ask("a", "door open\ndoor closed\n".repeat(500)) }
     wait(1h, jumps: 10)
@@ -1302,7 +1251,7 @@ test "a screen outlasts a silent hour, and more of the other events than are kep
 test "a screen that stops reading is told when it has missed notices" with scenarios {
   set_time_limit(120s)
   with_server(() => {
-    order([select_a320])
+    expect_ok([select_a320])
     _ = ask("slow", "watch notices")
     for _ in 0..14 { _ = ask("a", "board BA1\nfinish\n".repeat(500)) }
     reply = scenarios.write_bytes_until("slow", "", 10s, so_far => so_far.is_closed())
@@ -1343,7 +1292,7 @@ test "a blocked gate gives the same answers about an order" with scenarios {
   with_server(() => {
     expect ask("a", "select A320 10000 9000 0") == "ok blocked"
     expect verdict("a", "autopark on") == "error not_docked"
-    order(["autopark off"])
+    expect_ok(["autopark off"])
   })
 }
 
@@ -1351,8 +1300,8 @@ test "an order that's withdrawn leaves the bridge docked, however often it was g
     with scenarios {
   with_server(() => {
     carry_out([select_a320, "dock L1", "door open L1"])
-    _ = ask("board", "watch")
-    for _ in 0..each(1, 2) { order(["autopark on"]) }
+    _ = ask("watcher", "watch")
+    for _ in 0..each(1, 2) { expect_ok(["autopark on"]) }
     expect ask("a", "status").ends_with(" sill=3380 autopark=yes")
 
     withdrawal = each("autopark off", "stop")
@@ -1369,7 +1318,7 @@ test "an order that's withdrawn leaves the bridge docked, however often it was g
 test "an order outlasts other commands, whether they're accepted or refused" with scenarios {
   with_server(() => {
     carry_out([select_a320, "dock L1", "door open L1", "autopark on"])
-    order(["door open L1", "door open", "door closed", "load 50", "deplane BA431", "finish"])
+    expect_ok(["door open L1", "door open", "door closed", "load 50", "deplane BA431", "finish"])
     for line in ["park", "nudge reach 0", "dock L1", "dock L4", "depart", select_a320] {
       expect ask("a", line).starts_with("error")
     }
@@ -1383,7 +1332,7 @@ const park_events: List<Str> = ["undocked docking=1", "parking", "parked"]
 test "at the end of boarding, shutting the door sets the bridge off at once" with scenarios {
   with_server(() => {
     carry_out([select_a320, "dock L1", "door open L1", "board BA432", "finish"])
-    _ = ask("board", "watch")
+    _ = ask("watcher", "watch")
     expect_events("autopark on", [])
     expect status("bridge") == "docked"
     expect ask("a", "status").ends_with(" autopark=yes show=closed flight=BA432")
@@ -1391,23 +1340,23 @@ test "at the end of boarding, shutting the door sets the bridge off at once" wit
     replies = ask("a", "door closed L1\nstatus")
     expect replies.starts_with("ok\nok bridge=parking") and not replies.contains("autopark")
     wait(120s)
-    expect heard("board") == (["door closed at=L1"] + park_events).map(event => "event {event}")
-    order(["depart"])
+    expect heard("watcher") == (["door closed at=L1"] + park_events).map(event => "event {event}")
+    expect_ok(["depart"])
   })
 }
 
 test "an order that's left early outlasts its caller, and the boarding goes on" with scenarios {
   with_server(() => {
     carry_out([select_a320, "dock L1", "door open L1", "board BA432"])
-    _ = ask("board", "watch")
+    _ = ask("watcher", "watch")
     expect ask("agent", "autopark on\nautopark on") == "ok\nok"
     close("agent")
-    expect heard("board").is_empty()
+    expect heard("watcher").is_empty()
     expect_shown("boarding flight=BA432")
     carry_out(["load 0"])
     expect [status("height"), status("autopark")] == ["3480", "yes"]
 
-    _ = heard("board")
+    _ = heard("watcher")
     expect_events("finish", ["notice show=closed flight=BA432"])
     expect_events("door closed L1", ["door closed at=L1"] + park_events)
   })
@@ -1416,10 +1365,10 @@ test "an order that's left early outlasts its caller, and the boarding goes on" 
 test "an order at a door that's already shut parks the bridge, and is used up" with scenarios {
   with_server(() => {
     carry_out([select_a320, "dock L1"])
-    _ = ask("board", "watch")
+    _ = ask("watcher", "watch")
     expect_events("autopark on", park_events)
     carry_out(["dock L1", "door open L1"])
-    _ = heard("board")
+    _ = heard("watcher")
     expect_events("door closed L1", ["door closed at=L1"])
     expect status("bridge") == "docked"
   })
@@ -1428,8 +1377,8 @@ test "an order at a door that's already shut parks the bridge, and is used up" w
 test "a bridge that's stopped as it parks itself doesn't start again" with scenarios {
   with_server(() => {
     carry_out([select_a320, "dock L1"])
-    order(["autopark on", "autopark off"])
-    expect ask("board", "watch").starts_with("ok bridge=parking")
+    expect_ok(["autopark on", "autopark off"])
+    expect ask("watcher", "watch").starts_with("ok bridge=parking")
     expect verdict("a", "autopark on") == "error not_docked"
     if each(true, false) {
       expect_events("stop", ["stopped"])
@@ -1440,7 +1389,7 @@ test "a bridge that's stopped as it parks itself doesn't start again" with scena
 
     stopped = ask("a", "status")
     wait(60s)
-    expect ask("a", "status") == stopped and heard("board").is_empty()
+    expect ask("a", "status") == stopped and heard("watcher").is_empty()
     expect verdict("a", "autopark on") == "error not_docked"
     expect_events("park", ["parking", "parked"])
   })
@@ -1450,7 +1399,7 @@ test "an order waits until every door is shut" with scenarios {
   with_server(() => {
     (door, event) = each(("L4", "door closed at=L4"), ("", "door closed"))
     carry_out([select_a320, "dock L1", "door open L1", "door open {door}", "autopark on"])
-    _ = ask("board", "watch")
+    _ = ask("watcher", "watch")
     expect_events("door closed L1", ["door closed at=L1"])
     expect [status("bridge"), status("autopark")] == ["docked", "yes"]
     expect_events("door closed {door}", [event] + park_events)
@@ -1465,7 +1414,7 @@ test "an order waits for the finish of a flight that has begun, and parks after 
     carry_out(each(["autopark on", "door closed L1"], ["door closed L1", "autopark on"]))
     expect [status("bridge"), status("autopark"), status("show")] == ["docked", "yes", "paused"]
 
-    _ = ask("board", "watch")
+    _ = ask("watcher", "watch")
     notice = "notice show={shown}"
     expect_events("finish", [notice[..]] + park_events)
   })
@@ -1475,7 +1424,7 @@ test "an order waits for the finish of a flight whose door was reported without 
     with scenarios {
   with_server(() => {
     carry_out([select_a320, "dock L1", "board BA432", "door open", "autopark on"])
-    _ = ask("board", "watch")
+    _ = ask("watcher", "watch")
     expect_events("door closed", ["door closed"])
     expect [status("bridge"), status("autopark")] == ["docked", "yes"]
     expect_events("finish", ["notice show=none"] + park_events)
@@ -1486,7 +1435,7 @@ test "an order waits for a flight whose door hasn't opened yet, and a park by ha
     with scenarios {
   with_server(() => {
     carry_out([select_a320, "dock L1", "deplane BA431"])
-    _ = ask("board", "watch")
+    _ = ask("watcher", "watch")
     expect_events("autopark on", [])
     expect_events("nudge reach 0", [])
     expect [status("bridge"), status("autopark")] == ["docked", "yes"]
@@ -1524,11 +1473,11 @@ test "when callers leave an order, finish and shut the door at once, the bridge 
     with scenarios {
   with_server(() => {
     carry_out([select_a320, "dock L1", "door open L1", "board BA432"])
-    _ = ask("board", "watch")
+    _ = ask("watcher", "watch")
     lines = ["autopark on", "finish", "door closed L1"]
     replies = simulate(only: [], () => tasks.map_index(3, i => ask("{i}", lines[i])))
     expect replies == ["ok", "ok", "ok"]
-    expect heard("board").filter(line => not line.starts_with("event notice"))
+    expect heard("watcher").filter(line => not line.starts_with("event notice"))
       == ["event door closed at=L1", "event undocked docking=1", "event parking"]
   })
 }
@@ -1541,14 +1490,14 @@ const at_corrected_door = "swing=31.95 reach=23572 height=3380 slope=-2.63"
 test "a stop that's corrected on the way ends the approach, and the next one goes by it"
     with scenarios {
   with_server(() => {
-    order([select_a320, "dock L1"])
+    expect_ok([select_a320, "dock L1"])
     wait(5s)
-    _ = ask("board", "watch")
-    order([correct_a320])
+    _ = ask("watcher", "watch")
+    expect_ok([correct_a320])
     stopped = ask("a", "status")
     wait(120s)
     expect ask("a", "status") == stopped
-    expect heard("board") == ["event selected aircraft=A320", "event stopped"]
+    expect heard("watcher") == ["event selected aircraft=A320", "event stopped"]
     expect_events("dock L1", [
       "approaching at=L1",
       "slowing",
@@ -1561,16 +1510,16 @@ test "a stop that's corrected on the way ends the approach, and the next one goe
 test "a correction decides afresh whether the gate is blocked, and keeps the doors, load and flight"
     with scenarios {
   with_server(() => {
-    order([select_a320, "load 0", "board BA432", "door open L1"])
-    _ = ask("board", "watch")
+    expect_ok([select_a320, "load 0", "board BA432", "door open L1"])
+    _ = ask("watcher", "watch")
     waiting = "notice show=wait flight=BA432 for=boarding"
     expect ask("a", "select A320 10000 9000 0") == "ok blocked"
-    expect heard("board")
+    expect heard("watcher")
       == ["event selected aircraft=A320", "event blocked", "event {waiting} why=blocked"]
 
     // A plain `ok`, or a `selected` alone, would say that this one had freed the gate.
     expect ask("a", "select A320 10000 9001 0") == "ok blocked"
-    expect heard("board") == ["event selected aircraft=A320", "event blocked"]
+    expect heard("watcher") == ["event selected aircraft=A320", "event blocked"]
 
     expect_events(correct_a320, ["selected aircraft=A320", "{waiting} why=bridge"])
     expect [status("load"), status("door"), status("open")] == ["0", "open", "L1"]
@@ -1581,15 +1530,15 @@ test "a correction decides afresh whether the gate is blocked, and keeps the doo
 
 test "the same figures, another aircraft or a docked bridge make no correction" with scenarios {
   with_server(() => {
-    order([select_a320, "dock L1"])
-    _ = ask("board", "watch")
+    expect_ok([select_a320, "dock L1"])
+    _ = ask("watcher", "watch")
     for line in [select_a320, "select A320 +15000 18000 0.00", "select B789 15000 16000 0"] {
       expect verdict("a", line) == "error occupied"
     }
 
     wait(120s)
     expect verdict("a", correct_a320) == "error occupied"
-    expect heard("board")
+    expect heard("watcher")
       == ["event slowing", "event docked at=L1 docking=1", "event ready docking=1 {at_a320_door}"]
 
     carry_out(["nudge reach -500"])
@@ -1601,14 +1550,14 @@ test "the same figures, another aircraft or a docked bridge make no correction" 
 test "when callers dock and correct the stop at once, the bridge never docks at the old one"
     with scenarios {
   with_server(() => {
-    order([select_a320])
-    _ = ask("board", "watch")
+    expect_ok([select_a320])
+    _ = ask("watcher", "watch")
     lines = ["dock L1", correct_a320, correct_a320]
     replies = simulate(only: [], () => tasks.map_index(3, i => verdict("{i}", lines[i])))
     expect replies[0] == "ok" and replies[1..].sorted() == ["error occupied", "ok"]
     wait(120s)
     if status("bridge") != "docked" { carry_out(["dock L1"]) }
-    expect heard("board").filter(line => line.starts_with("event ready"))
+    expect heard("watcher").filter(line => line.starts_with("event ready"))
       == ["event ready docking=1 {at_corrected_door}"]
   })
 }

@@ -1,7 +1,7 @@
 import ./aircraft { Stop }
 import ./samples
 
-fn Reporter.order(edit self, command: Command) -> List<Report> {
+fn Reporter.accept(edit self, command: Command) -> List<Report> {
   @handle(command, [samples.outline("E175")]) catch refusal { panic("{refusal.name}") }
 }
 
@@ -16,8 +16,8 @@ fn Reporter.settle(edit self) -> List<Report> {
 // The sill is at 2540 when the cabin is full, and at 2640 when it's empty.
 fn with_low_sill(load: fleet.Load) -> Reporter {
   var reporter = Reporter.new()
-  _ = reporter.order(:select("E175", Stop { x: 10_700, y: 11_055, skew: 0 }))
-  _ = reporter.order(:set_load(load))
+  _ = reporter.accept(:select("E175", Stop { x: 10_700, y: 11_055, skew: 0 }))
+  _ = reporter.accept(:set_load(load))
   reporter
 }
 
@@ -25,25 +25,25 @@ fn floor_at(height: pose.Height) -> Pose { Pose { swing: 28.07, reach: 17_000, h
 
 test "a slope that goes bad and recovers is a hold and a resume, not a second ready" {
   var reporter = with_low_sill(0)
-  expect reporter.order(:dock("L1")) == [:activity(:approaching("L1"))]
+  expect reporter.accept(:dock("L1")) == [:activity(:approaching("L1"))]
   expect reporter.settle() == [:slowing, :activity(:docked("L1", 1)), :ready(1, floor_at(2640))]
 
-  expect reporter.order(:set_load(100)) == [:hold(1, :step)]
+  expect reporter.accept(:set_load(100)) == [:hold(1, :step)]
   expect reporter.settle() == [:hold(1, :slope)]
-  expect reporter.order(:set_load(0)).is_empty()
+  expect reporter.accept(:set_load(0)).is_empty()
   expect reporter.settle() == [:hold(1, :step), :resume(1)]
 }
 
 test "if the sill sinks during the approach, ready waits for the slope" {
   var reporter = with_low_sill(0)
-  _ = reporter.order(:dock("L1"))
-  _ = reporter.order(:set_load(100))
+  _ = reporter.accept(:dock("L1"))
+  _ = reporter.accept(:set_load(100))
   expect reporter.settle()
     == [:slowing, :activity(:docked("L1", 1)), :hold(1, :step), :hold(1, :slope)]
 
-  _ = reporter.order(:set_load(57))
+  _ = reporter.accept(:set_load(57))
   expect reporter.settle().is_empty()
-  _ = reporter.order(:set_load(56))
+  _ = reporter.accept(:set_load(56))
   expect reporter.settle() == [:ready(1, floor_at(2584))]
 }
 
@@ -51,45 +51,45 @@ test "nobody is invited onto a floor that's on its way to being too steep" {
   // At this load the sill is at 2570. Going down to it, the floor passes 2590, which is within a
   // step of the sill and not yet too steep.
   var reporter = with_low_sill(0)
-  _ = reporter.order(:dock("L1"))
-  _ = reporter.order(:set_load(70))
+  _ = reporter.accept(:dock("L1"))
+  _ = reporter.accept(:set_load(70))
   expect reporter.settle()
     == [:slowing, :activity(:docked("L1", 1)), :hold(1, :step), :hold(1, :slope)]
 
-  _ = reporter.order(:set_load(50))
+  _ = reporter.accept(:set_load(50))
   expect reporter.settle() == [:ready(1, floor_at(2590))]
-  expect reporter.order(:set_load(70)) == [:hold(1, :slope)]
+  expect reporter.accept(:set_load(70)) == [:hold(1, :slope)]
   expect reporter.settle().is_empty()
 }
 
 test "backing off by hand ends a docking, and only a new request starts the next" {
   var reporter = with_low_sill(0)
-  _ = reporter.order(:dock("L1"))
+  _ = reporter.accept(:dock("L1"))
   _ = reporter.settle()
-  expect reporter.order(:nudge(:reach(0))).is_empty()
-  expect reporter.order(:nudge(:reach(-100))) == [:undocked(1), :activity(:nudging)]
+  expect reporter.accept(:nudge(:reach(0))).is_empty()
+  expect reporter.accept(:nudge(:reach(-100))) == [:undocked(1), :activity(:nudging)]
   _ = reporter.settle()
-  _ = reporter.order(:nudge(:reach(100)))
+  _ = reporter.accept(:nudge(:reach(100)))
   expect reporter.settle() == [:activity(:stopped)]
 
-  _ = reporter.order(:dock("L1"))
+  _ = reporter.accept(:dock("L1"))
   expect reporter.settle() == [:activity(:docked("L1", 2)), :ready(2, floor_at(2640))]
 }
 
 test "an approach that's cut short is not a docking" {
   var reporter = with_low_sill(0)
-  _ = reporter.order(:dock("L1"))
+  _ = reporter.accept(:dock("L1"))
   _ = reporter.tick()
   door = each(DoorId.unnamed, DoorId.named("L1"))
-  expect reporter.order(:open_door(door)) == [:door(door, true), :activity(:stopped)]
+  expect reporter.accept(:open_door(door)) == [:door(door, true), :activity(:stopped)]
   expect reporter.settle().is_empty() and reporter.bridge.dockings == 0
 }
 
 test "an order to park doesn't wait for the floor to level" {
   var reporter = with_low_sill(0)
-  _ = reporter.order(:dock("L1"))
+  _ = reporter.accept(:dock("L1"))
   _ = reporter.settle()
-  expect reporter.order(:set_load(100)) == [:hold(1, :step)]
-  expect reporter.order(:autopark_on) == [:undocked(1), :activity(:parking)]
+  expect reporter.accept(:set_load(100)) == [:hold(1, :step)]
+  expect reporter.accept(:autopark_on) == [:undocked(1), :activity(:parking)]
   expect reporter.settle() == [:activity(:parked)]
 }
