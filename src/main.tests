@@ -792,7 +792,7 @@ test "a faster bridge reports every tick's changes, and a restart forgets everyt
     expect events.size == 6 and events[5].starts_with("event ready docking=1")
 
     kill()
-    start(["--listen", "127.0.0.1:8090", "--fleet", "fleet.json", "--speed", "100"])
+    start(arguments(speed: 100))
     _ = ask("fast", "watch")
     expect ask("a", "{select_a320}\ndock L1\nload 0") == "ok\nok\nok"
     wait(800ms)
@@ -804,8 +804,8 @@ test "a faster bridge reports every tick's changes, and a restart forgets everyt
 // phrases.
 fn expect_no_start(old_text: Str, new_text: Str, phrases: [Str]) {
   broken = samples.fleet_file.replace(old_text, new_text)
-  scenarios.run(main, autostart: false, files: [("fleet.json", broken)], () => {
-    ended = run_command(arguments.join(" "))
+  with_server(fleet_file: broken, autostart: false, () => {
+    ended = run_command(arguments().join(" "))
     expect ended.exit_code == 2 and not ended.stdout.contains("listening")
     for phrase in phrases { expect ended.stderr.contains(phrase) }
   })
@@ -821,9 +821,7 @@ test "the server won't start with a fuselage under 1000 wide" with scenarios {
 
 test "the server starts with a fuselage that's just 1000 wide" with scenarios {
   narrow = samples.fleet_file.replace("3950", "1000")
-  scenarios.run(main, settings: arguments, files: [("fleet.json", narrow)], () => expect_ok([
-    select_a320,
-  ]))
+  with_server(fleet_file: narrow, () => expect_ok([select_a320]))
 }
 
 test "the server won't start with a wing or an engine that has no area" with scenarios {
@@ -847,7 +845,7 @@ test "a corner along an edge, or one that's repeated, leaves a shape as it was" 
     "[11200, 4550], [11200, 6950], [11200, 6950], [15600, 6950], [15600, 4550], [11200, 4550]",
   )
   edited = samples.fleet_file.replace(samples.a320_engine, engine)
-  scenarios.run(main, settings: arguments, files: [("fleet.json", edited)], () => {
+  with_server(fleet_file: edited, () => {
     carry_out([select_a320, "dock L1"])
     expect ask("a", "status").contains("cross=yes {at_a320_door}")
   })
@@ -1113,10 +1111,8 @@ test "a floor that gets too steep pauses a boarding, with no second ready" with 
 }
 
 test "the eta counts down in the bridge's own seconds, with no event" with scenarios {
-  with_server(() => {
-    speed = each(1, 10)
-    kill()
-    start(["--listen", "127.0.0.1:8090", "--fleet", "fleet.json", "--speed", "{speed}"])
+  speed = each(1, 10)
+  with_server(speed: speed, () => {
     carry_out([select_a320, "dock L1", "board BA432"])
     _ = ask("watcher", "watch")
     waiting = "show=wait flight=BA432 for=boarding"

@@ -9,10 +9,21 @@ pub const at_a320_door = "swing=35.90 reach=24689 height=3380 slope=-2.51"
 
 // ## Starting the server
 
-pub const arguments: [Str; 4] = ["--listen", "127.0.0.1:8090", "--fleet", "fleet.json"]
+pub fn arguments(speed: Int? = none) -> List<Text> {
+  var words: List<Text> = ["--listen", "127.0.0.1:8090", "--fleet", "fleet.json"]
+  if speed is some(times) { words.append(["--speed", "{times}"]) }
+  words
+}
 
-pub fn with_server(scene: fn()) {
-  scenarios.run(main.main, settings: arguments, files: [("fleet.json", samples.fleet_file)], scene)
+pub fn with_server(
+  fleet_file: [u8] = samples.fleet_file,
+  speed: Int? = none,
+  autostart: Bool = true,
+  scene: fn(),
+) {
+  settings = arguments(speed)
+  files = [("fleet.json", fleet_file)]
+  scenarios.run(main.main, autostart, settings.map(word => word[..]), files, scene)
 }
 
 // ## On any connection
