@@ -47,8 +47,7 @@ test "the bridge won't drive into an aircraft that stopped too close, or before 
   with_server(() => {
     (reach, stop, reason) =
       each((0, "10000 9000 0", "blocked"), (100, "15000 18000 0", "wing_clearance"))
-    expect_ok(["nudge reach {reach}"])
-    wait(1s)
+    carry_out(["nudge reach {reach}"], move_time: 1s)
     _ = ask("a", "select A320 {stop}")
     expect verdict("a", "nudge reach 30000") == "error {reason}"
   })
@@ -83,13 +82,11 @@ test "an aircraft that leaves no room to swing blocks the gate until it departs"
 test "an aircraft that's clear of a bridge that isn't parked is served as usual" with scenarios {
   with_server(() => {
     _ = ask("watcher", "watch")
-    expect_ok(["nudge reach 100"])
-    wait(1s)
+    carry_out(["nudge reach 100"], move_time: 1s)
     expect_ok([select_a320])
     expect verdict("a", "nudge reach 30000") == "error wing_clearance"
     expect verdict("a", "depart") == "error not_parked"
-    expect_ok(["dock L1"])
-    wait(80s)
+    carry_out(["dock L1"])
     expect heard("watcher").last() == "event ready docking=1 {at_a320_door}"
   })
 }
@@ -104,8 +101,7 @@ test "an aircraft's arrival stops a move" with scenarios {
     wait(60s)
     expect heard("watcher") == ["event selected aircraft=A320", "event stopped"]
     expect status("swing") == swing
-    expect_ok(["dock L1"])
-    wait(100s)
+    carry_out(["dock L1"], move_time: 100s)
     expect heard("watcher").last() == "event ready docking=1 {at_a320_door}"
   })
 }
@@ -123,8 +119,7 @@ test "an arrival that stops a move and blocks the gate reports the block last" w
 test "an aircraft that stops against the extended bridge may depart once its doors are closed"
     with scenarios {
   with_server(() => {
-    expect_ok(["nudge reach 30000"])
-    wait(61s)
+    carry_out(["nudge reach 30000"], move_time: 61s)
     expect ask("a", select_a320) == "ok blocked"
     door = each("", " L1")
     expect_ok(["door open{door}"])
@@ -132,8 +127,7 @@ test "an aircraft that stops against the extended bridge may depart once its doo
     expect verdict("a", "depart") == "error door_open"
     expect_ok(["door closed{door}", "depart"])
     expect status("reach") == "42000"
-    expect_ok(["park"])
-    wait(61s)
+    carry_out(["park"], move_time: 61s)
     expect status("bridge") == "parked"
   })
 }
@@ -225,8 +219,7 @@ test "the bridge docks, moves on to another door, and parks" with scenarios {
     wait(150s)
     expect [status("at"), status("docking"), status("height")] == ["L2", "2", "4420"]
 
-    expect ask("a", "park") == "ok"
-    wait(120s)
+    carry_out(["park"], move_time: 120s)
     expect ask("a", "depart") == "ok"
   })
 }
@@ -234,11 +227,7 @@ test "the bridge docks, moves on to another door, and parks" with scenarios {
 test "a dock from just short of the door, or just below it, goes straight in" with scenarios {
   with_server(() => {
     (nudge, least_reach) = each(("reach -100", 24_589), ("height -100", 24_689))
-    for line in [select_a320, "dock L1", "nudge {nudge}"] {
-      expect_ok([line])
-      wait(80s)
-    }
-
+    carry_out([select_a320, "dock L1", "nudge {nudge}"])
     _ = ask("watcher", "watch")
     since = checkpoint()
     expect_ok(["dock L1"])
@@ -255,11 +244,7 @@ test "a dock from just short of the door, or just below it, goes straight in" wi
     ]
 
     // A millimeter further from the sill, it first backs out of the slow zone.
-    for line in ["nudge height -101", "dock L1"] {
-      expect_ok([line])
-      wait(80s)
-    }
-
+    carry_out(["nudge height -101", "dock L1"])
     expect heard("watcher") == [
       "event undocked docking=2",
       "event nudging",
@@ -298,8 +283,7 @@ test "of callers that ask to dock at once, just one starts the bridge" with scen
 
 test "with the door open, the bridge follows the sill and does nothing else" with scenarios {
   with_server(() => {
-    expect_ok([select_a320, "dock L1"])
-    wait(80s)
+    carry_out([select_a320, "dock L1"])
     expect_ok(["door open"])
     reach = status("reach")
     for line in [
@@ -320,8 +304,7 @@ test "with the door open, the bridge follows the sill and does nothing else" wit
 
 test "with two doors open, the bridge waits for both to close" with scenarios {
   with_server(() => {
-    expect_ok(["select B789 15000 18000 0", "dock L2"])
-    wait(120s)
+    carry_out(["select B789 15000 18000 0", "dock L2"], move_time: 120s)
     _ = ask("watcher", "watch")
     expect_ok(["door open L2", "door open L1"])
     expect heard("watcher") == ["event door open at=L2", "event door open at=L1"]
@@ -341,8 +324,7 @@ test "with two doors open, the bridge waits for both to close" with scenarios {
 
 test "closing a named door leaves the unnamed one open" with scenarios {
   with_server(() => {
-    expect_ok([select_a320, "dock L1"])
-    wait(80s)
+    carry_out([select_a320, "dock L1"])
     expect_ok(["door open"])
     _ = ask("watcher", "watch")
     expect_ok(["door closed L1"])
@@ -408,8 +390,7 @@ test "the bridge is free exactly when every door's own latest report is that it'
 
 test "a door that opens while the bridge is retracting stops it" with scenarios {
   with_server(() => {
-    expect_ok([select_a320, "dock L1"])
-    wait(80s)
+    carry_out([select_a320, "dock L1"])
     expect_ok(["park"])
     wait(2s)
     expect_ok(["door open"])
@@ -423,8 +404,7 @@ test "a door that opens while the bridge is retracting stops it" with scenarios 
 
 test "when one caller parks as another opens the door, the bridge doesn't leave" with scenarios {
   with_server(() => {
-    expect_ok([select_a320, "dock L1"])
-    wait(80s)
+    carry_out([select_a320, "dock L1"])
     (parking, opening) =
       simulate(only: [], () => tasks.all(() => verdict("a", "park"), () => ask("b", "door open")))
     expect opening == "ok"
@@ -461,8 +441,7 @@ test "nobody may cross until the floor has caught up with a sill that jumps" wit
 test "a watcher follows a whole turnaround, and other callers aren't sent it" with scenarios {
   with_server(() => {
     expect ask("watcher", "watch").starts_with("ok bridge=parked cross=no")
-    expect_ok([select_a320, "dock L1"])
-    wait(80s)
+    carry_out([select_a320, "dock L1"])
     expect_ok(["door open"])
 
     // The floor keeps up with the first two, which each lift the sill by 20, but not with the last.
@@ -471,8 +450,7 @@ test "a watcher follows a whole turnaround, and other callers aren't sent it" wi
       wait(1s)
     }
 
-    expect_ok(["door closed", "park"])
-    wait(80s)
+    carry_out(["door closed", "park"])
     expect_ok(["depart"])
     expect heard("watcher") == [
       "event selected aircraft=A320",
@@ -498,14 +476,9 @@ test "a later docking's events carry its number, the true reasons and the real p
   with_server(() => {
     // Turned side on, the aircraft has its door's berth straight ahead, at a reach of 17,000. There
     // the floor is too steep for the full cabin's sill, at 2540, but not for the empty one's.
-    expect_ok(["select E175 20055 4300 -90", "load 0", "dock L1"])
-    wait(60s)
+    carry_out(["select E175 20055 4300 -90", "load 0", "dock L1"], move_time: 60s)
     _ = ask("watcher", "watch")
-    for line in ["nudge reach -100", "dock L1", "door open", "load 100"] {
-      expect_ok([line])
-      wait(60s)
-    }
-
+    carry_out(["nudge reach -100", "dock L1", "door open", "load 100"], move_time: 60s)
     expect ask("a", "status")
       == "ok bridge=docked at=L1 docking=2 cross=no reason=slope swing=0.00 "
         + "reach=17000 height=2540 slope=-8.59 aircraft=E175 gap=50 door=open load=100 sill=2540"
@@ -873,8 +846,7 @@ test "an aircraft has one flight at a time, and can't depart while it's open" wi
 
 test "an open flight is the first reason that an aircraft can't depart" with scenarios {
   with_server(() => {
-    expect_ok([select_a320, "nudge reach 100"])
-    wait(1s)
+    carry_out([select_a320, "nudge reach 100"], move_time: 1s)
     expect_ok(["door open", "board BA432"])
     for (reason, remedy) in [
       ("flight_open", "finish"),
@@ -1061,7 +1033,7 @@ test "a watcher is told each notice of a whole turn, after that change's other e
 
 test "only the door that the bridge is docked at lets passengers in" with scenarios {
   with_server(() => {
-    carry_out(["select B789 15000 18000 0", "dock L2", "board QF9"])
+    carry_out(["select B789 15000 18000 0", "dock L2", "board QF9"], move_time: 120s)
     _ = ask("watcher", "watch")
     expect_events("door open L1", ["door open at=L1"])
     expect_events("door open", ["door open"])

@@ -64,13 +64,16 @@ pub fn expect_ok(lines: [Str]) {
   for line in lines { expect ask("operator", line) == "ok" }
 }
 
-// Like `expect_ok`, but each move, and any leveling, is left to end.
-pub fn carry_out(lines: [Str]) {
+// Like `expect_ok`, but each move, and any leveling, is left to end. A move may take `move_time`.
+pub fn carry_out(lines: [Str], move_time: Duration = 80s) {
   for line in lines {
     expect_ok([line])
-    wait(if status("bridge") is "approaching" | "nudging" | "parking" { 120s } else { 6s })
+    wait(if is_moving() { move_time } else { 6s })
+    expect not is_moving()
   }
 }
+
+fn is_moving() -> Bool { status("bridge") is "approaching" | "nudging" | "parking" }
 
 // Carries out a command, and checks the events that the connection "watcher" is sent.
 pub fn expect_events(line: Str, events: [Str]) {
