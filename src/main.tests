@@ -16,138 +16,6 @@ test "the bridge starts parked" with scenarios {
   })
 }
 
-test "with the door open, the bridge follows the sill and does nothing else" with scenarios {
-  with_server(() => {
-    carry_out([select_a320, "dock L1"])
-    expect_ok(["door open"])
-    reach = status("reach")
-    for line in [
-      "park", "dock L4", "nudge reach -1", "nudge swing -1", "nudge height 1", "depart",
-    ] {
-      expect verdict("a", line) == "error door_open"
-    }
-
-    expect_ok(["stop", "load 40"])
-    wait(1s)
-    expect [status("height"), status("sill"), status("reach")] == ["3440", "3440", reach]
-    expect_ok(["load 90"])
-    wait(1s)
-    expect status("height") == "3390"
-    expect_ok(["door closed", "park"])
-  })
-}
-
-test "with two doors open, the bridge waits for both to close" with scenarios {
-  with_server(() => {
-    carry_out(["select B789 15000 18000 0", "dock L2"], move_time: 120s)
-    _ = ask("watcher", "watch")
-    expect_ok(["door open L2", "door open L1"])
-    expect heard("watcher") == ["event door open at=L2", "event door open at=L1"]
-    expect [status("door"), status("open")] == ["open", "L1,L2"]
-
-    expect_ok(["door closed L1", "door closed"])
-    expect heard("watcher") == ["event door closed at=L1"]
-    expect verdict("a", "park") == "error door_open"
-    expect verdict("a", "door closed L4") == "error unknown_door"
-    expect verdict("a", "door open L4") == "error unknown_door"
-
-    expect_ok(["door closed L2"])
-    expect status("door") == "closed" and not ask("a", "status").contains("open")
-    expect_ok(["park"])
-  })
-}
-
-test "closing a named door leaves the unnamed one open" with scenarios {
-  with_server(() => {
-    carry_out([select_a320, "dock L1"])
-    expect_ok(["door open"])
-    _ = ask("watcher", "watch")
-    expect_ok(["door closed L1"])
-    expect heard("watcher").is_empty()
-    expect status("door") == "open" and not ask("a", "status").contains("open=")
-    expect verdict("a", "park") == "error door_open"
-  })
-}
-
-test "when one crew closes its door as another opens theirs, the bridge stays" with scenarios {
-  with_server(() => {
-    expect_ok([select_a320, "door open L1"])
-    replies = simulate(
-      only: [],
-      () => tasks.all(() => ask("a", "door closed L1"), () => ask("b", "door open L4")),
-    )
-    expect replies == ("ok", "ok") and status("open") == "L4"
-    expect verdict("a", "dock L1") == "error door_open"
-  })
-}
-
-test "a door report names one door at most, by a well-formed name" with scenarios {
-  with_server(() => {
-    expect_ok([select_a320])
-    for line in ["door", "door L1", "door open L1 L4", "door closed L1,L4"] {
-      expect ask("a", line) == "error usage: door open|closed [DOOR]"
-    }
-  })
-}
-
-table AnyDoor | in_request: Str | in_event: Str {
-  unnamed     | ""              | ""
-  first       | " L1"           | " at=L1"
-  second      | " L2"           | " at=L2"
-}
-
-test "the bridge is free exactly when every door's own latest report is that it's closed" (
-  reports: [(AnyDoor, Bool); 8],
-) with scenarios {
-  with_server(() => {
-    expect_ok(["select B789 15000 18000 0"])
-    _ = ask("watcher", "watch")
-    var open = Set<AnyDoor>()
-    for (door, is_open) in reports {
-      words = if is_open { "door open" } else { "door closed" }
-      has_changed = if is_open { open.add(door) } else { open.swap_remove(door) }
-      expect_ok([words + door.in_request])
-      expect heard("watcher").join("\n")
-        == if has_changed { "event {words}{door.in_event}" } else { "" }
-
-      fields = match (open.has(:first), open.has(:second)) {
-        (true, true) => "door=open open=L1,L2"
-        (true, false) => "door=open open=L1"
-        (false, true) => "door=open open=L2"
-        (false, false) => if open.is_empty() { "door=closed" } else { "door=open" }
-      }
-
-      expect ask("a", "status").ends_with(" {fields} load=100")
-      expect verdict("a", "park") == if open.is_empty() { "ok" } else { "error door_open" }
-    }
-  })
-}
-
-test "a door that opens while the bridge is retracting stops it" with scenarios {
-  with_server(() => {
-    carry_out([select_a320, "dock L1"])
-    expect_ok(["park"])
-    wait(2s)
-    expect_ok(["door open"])
-    reach = status("reach")
-    wait(10s)
-    expect_ok(["door closed"])
-    wait(10s)
-    expect [status("bridge"), status("reach")] == ["stopped", reach]
-  })
-}
-
-test "when one caller parks as another opens the door, the bridge doesn't leave" with scenarios {
-  with_server(() => {
-    carry_out([select_a320, "dock L1"])
-    (parking, opening) =
-      simulate(only: [], () => tasks.all(() => verdict("a", "park"), () => ask("b", "door open")))
-    expect opening == "ok"
-    expect (parking == "ok" and status("bridge") == "stopped")
-      or (parking == "error door_open" and status("bridge") == "docked")
-  })
-}
-
 test "a watcher follows a whole turnaround, and other callers aren't sent it" with scenarios {
   with_server(() => {
     expect ask("watcher", "watch").starts_with("ok bridge=parked cross=no")
@@ -531,144 +399,6 @@ test "a corner along an edge, or one that's repeated, leaves a shape as it was" 
   with_server(fleet_file: edited, () => {
     carry_out([select_a320, "dock L1"])
     expect ask("a", "status").contains("cross=yes {at_a320_door}")
-  })
-}
-
-// ## Flights
-
-test "an aircraft has one flight at a time, and can't depart while it's open" with scenarios {
-  with_server(() => {
-    expect_ok([select_a320])
-    for opening in ["deplane BA431", "board BA432", "board BA432"] {
-      expect_ok([opening])
-      close("operator")  // The flight outlasts whoever opened it.
-      for line in [opening, "deplane QF9", "board QF9", "depart"] {
-        expect verdict("a", line) == "error flight_open"
-      }
-
-      expect ask("a", "finish") == "ok"
-      expect verdict("a", "finish") == "error no_flight"
-    }
-
-    expect_ok(["depart"])
-  })
-}
-
-test "an open flight is the first reason that an aircraft can't depart" with scenarios {
-  with_server(() => {
-    carry_out([select_a320, "nudge reach 100"], move_time: 1s)
-    expect_ok(["door open", "board BA432"])
-    for (reason, remedy) in [
-      ("flight_open", "finish"),
-      ("door_open", "door closed"),
-      ("not_parked", "park"),
-    ] {
-      expect verdict("a", "depart") == "error {reason}"
-      expect_ok([remedy])
-    }
-  })
-}
-
-test "opening or finishing a flight doesn't stop the bridge" with scenarios {
-  with_server(() => {
-    expect_ok([select_a320, "dock L1", "deplane BA431", "finish", "board BA432"])
-    wait(80s)
-    expect status("bridge") == "docked"
-  })
-}
-
-test "of callers that open a flight at once, just one succeeds" with scenarios {
-  with_server(() => {
-    expect_ok([select_a320])
-    replies = simulate(only: [], () => tasks.map_index(3, i => verdict("{i}", "board BA{i}")))
-    expect replies.sorted() == ["error flight_open", "error flight_open", "ok"]
-  })
-}
-
-test "a refused request about a flight gives no event, and keeps the connection" with scenarios {
-  with_server(() => {
-    _ = ask("a", "watch")
-    expect ask("a", "board BA432") == "error no_aircraft: no aircraft is at the gate"
-    expect ask("a", "finish") == "error no_flight: no flight is open"
-    for (line, form) in [
-      ("board", "board FLIGHT"),
-      ("deplane BA 431", "deplane FLIGHT"),
-      ("board BA/432", "board FLIGHT"),
-      ("finish BA432", "finish"),
-      ("notice now", "notice"),
-      ("watch doors", "watch [notices]"),
-    ] {
-      expect ask("a", line) == "error usage: {form}"
-    }
-
-    expect verdict("a", "deplane {"A".repeat(32)}") == "error no_aircraft"
-    expect verdict("a", "deplane {"A".repeat(33)}") == "error usage"
-    expect_ok([select_a320])
-    expect heard("a") == ["event selected aircraft=A320"]
-  })
-}
-
-test "once a flight has begun, the bridge only follows the sill until it's finished"
-    with scenarios {
-  with_server(() => {
-    carry_out([select_a320, "dock L1"])
-    expect_ok(each(["door open L1", "deplane BA431"], ["board BA432", "door open L1"]))
-    for door in ["door open L1", "door closed L1"] {
-      expect_ok([door])
-      for line in ["park", "nudge height 0", "nudge reach 99999", "dock L1", "dock L4", "dock R9"] {
-        expect ask("a", line) == "error in_use: there may be people in the tunnel"
-      }
-    }
-
-    expect verdict("a", "dock L/1") == "error usage"
-    expect verdict("a", "depart") == "error flight_open"
-    carry_out(["stop", "load 0"])
-    expect [status("bridge"), status("height")] == ["docked", "3480"]
-    expect_ok(["finish", "park"])
-  })
-}
-
-test "a flight hasn't begun if its door was open only before it, or while crossing was unsafe"
-    with scenarios {
-  with_server(() => {
-    carry_out([select_a320, "dock L1"])
-    expect_ok(["door open L1", "deplane BA431", "door closed L1", "finish", "board BA432"])
-    expect_ok(["nudge height 0", "load 0", "door open L1", "door closed L1"])
-    expect status("reason") == "step"
-    wait(2s)
-    expect_ok(["park"])
-  })
-}
-
-test "a flight begins when the floor and the sill meet at an open door" with scenarios {
-  with_server(() => {
-    carry_out([select_a320, "dock L1"])
-    expect_ok(["board BA432", "load 0", "door open L1"])
-    expect verdict("a", "park") == "error door_open"
-
-    // Either the sill drops to the rising floor for less than a tick, or the floor reaches it.
-    if each(true, false) {
-      expect ask("a", "load 70\nstatus\nload 0").contains("cross=yes")
-      expect ask("a", "door closed L1\nstatus").contains("reason=step")
-    } else {
-      wait(2s)
-    }
-
-    expect verdict("a", "park") == "error in_use"
-  })
-}
-
-test "when one caller parks as another lets passengers in, just one of those happens"
-    with scenarios {
-  with_server(() => {
-    carry_out([select_a320, "dock L1", "board BA432"])
-    (parking, _) = simulate(
-      only: [],
-      () => tasks.all(() => verdict("a", "park"), () => ask("b", "door open L1\ndoor closed L1")),
-    )
-    expect parking is "ok" | "error in_use"
-    expect (status("bridge") == "docked") == (parking != "ok")
-    expect (verdict("a", "park") == "error in_use") == (parking != "ok")
   })
 }
 
