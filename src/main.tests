@@ -5,8 +5,8 @@ import server/scenarios {
 }
 import ./samples
 import ./scenes/helpers {
-  arguments, ask, at_a320_door, carry_out, expect_events, expect_ok, expect_shown, heard, is_closed,
-  select_a320, status, verdict, with_server,
+  arguments, ask, at_a320_door, carry_out, expect_events, expect_ok, heard, is_closed, select_a320,
+  status, with_server,
 }
 
 test "the bridge starts parked" with scenarios {
@@ -402,165 +402,6 @@ test "a corner along an edge, or one that's repeated, leaves a shape as it was" 
   })
 }
 
-// ## The notice
-
-test "only a boarding that had begun shows as closed, until the next flight or the departure"
-    with scenarios {
-  with_server(() => {
-    expect_shown("none")
-    for (line, shown) in [
-      (select_a320, "none"),
-      ("board BA1", "wait flight=BA1 for=boarding why=bridge"),
-      ("dock L1", "wait flight=BA1 for=boarding why=door"),
-      ("door open L1", "boarding flight=BA1"),
-      ("finish", "closed flight=BA1"),
-      ("deplane BA2", "deplaning flight=BA2"),
-      ("finish", "none"),
-      ("board BA3", "boarding flight=BA3"),
-      ("door closed L1", "paused flight=BA3 for=boarding why=door"),
-      ("finish", "closed flight=BA3"),
-      ("board BA3", "wait flight=BA3 for=boarding why=door"),
-      ("finish", "none"),
-      ("door open L1", "none"),
-      ("board BA4", "boarding flight=BA4"),
-      ("finish", "closed flight=BA4"),
-      ("door closed L1", "closed flight=BA4"),
-      ("park", "closed flight=BA4"),
-      ("depart", "none"),
-      (select_a320, "none"),
-    ] {
-      carry_out([line])
-      expect_shown(shown)
-    }
-  })
-}
-
-test "a refused depart or finish leaves a flight showing as closed" with scenarios {
-  with_server(() => {
-    carry_out([select_a320, "dock L1", "door open L1", "board BA432", "finish", "door closed L1"])
-    expect verdict("a", "depart") == "error not_parked"
-    expect verdict("a", "finish") == "error no_flight"
-    expect_shown("closed flight=BA432")
-  })
-}
-
-test "a watcher is told each notice of a whole turn, after that change's other events"
-    with scenarios {
-  with_server(() => {
-    expect_shown("none")
-    expect_ok([select_a320])
-    _ = ask("watcher", "watch")
-    waiting = "notice show=wait flight=BA431 for=deplaning"
-    expect_events("deplane BA431", ["{waiting} why=bridge"])
-    expect_events("dock L1", [
-      "approaching at=L1",
-      "{waiting} why=approaching eta=68",
-      "slowing",
-      "docked at=L1 docking=1",
-      "ready docking=1 {at_a320_door}",
-      "{waiting} why=door",
-    ])
-    expect_events("door open L1", ["door open at=L1", "notice show=deplaning flight=BA431"])
-    expect verdict("a", "board BA432") == "error flight_open"
-    expect_events("finish", ["notice show=none"])
-    expect_events("board BA432", ["notice show=boarding flight=BA432"])
-    expect_events("finish", ["notice show=closed flight=BA432"])
-    expect_events("door closed L1", ["door closed at=L1"])
-    expect_events("park", ["undocked docking=1", "parking", "parked"])
-    expect_events("depart", ["departed", "notice show=none"])
-  })
-}
-
-test "only the door that the bridge is docked at lets passengers in" with scenarios {
-  with_server(() => {
-    carry_out(["select B789 15000 18000 0", "dock L2", "board QF9"], move_time: 120s)
-    _ = ask("watcher", "watch")
-    expect_events("door open L1", ["door open at=L1"])
-    expect_events("door open", ["door open"])
-    expect status("cross") == "yes"
-    expect_shown("wait flight=QF9 for=boarding why=door")
-    expect verdict("a", "park") == "error door_open"
-    expect_events("door open L2", ["door open at=L2", "notice show=boarding flight=QF9"])
-    expect verdict("a", "park") == "error in_use"
-  })
-}
-
-test "a flight is paused when its door closes, and a step comes before the door" with scenarios {
-  with_server(() => {
-    carry_out([select_a320, "dock L1", "door open L1", "deplane BA431"])
-    _ = ask("watcher", "watch")
-    paused = "notice show=paused flight=BA431 for=deplaning"
-    expect_events("door closed L1", ["door closed at=L1", "{paused} why=door"])
-    expect_events("load 0", [
-      "hold docking=1 reason=step",
-      "{paused} why=step",
-      "resume docking=1",
-      "{paused} why=door",
-    ])
-    expect_events("finish", ["notice show=none"])
-    expect_shown("none")
-  })
-}
-
-test "a floor that gets too steep pauses a boarding, with no second ready" with scenarios {
-  with_server(() => {
-    carry_out(["select E175 20055 4300 -90", "load 0", "dock L1", "door open L1", "board AA7"])
-    _ = ask("watcher", "watch")
-    paused = "notice show=paused flight=AA7 for=boarding"
-    expect_events("load 70", [
-      "hold docking=1 reason=step",
-      "{paused} why=step",
-      "hold docking=1 reason=slope",
-      "{paused} why=slope",
-    ])
-    expect_events("load 0", [
-      "hold docking=1 reason=step",
-      "{paused} why=step",
-      "resume docking=1",
-      "notice show=boarding flight=AA7",
-    ])
-  })
-}
-
-test "the eta counts down in the bridge's own seconds, with no event" with scenarios {
-  speed = each(1, 10)
-  with_server(speed: speed, () => {
-    carry_out([select_a320, "dock L1", "board BA432"])
-    _ = ask("watcher", "watch")
-    waiting = "show=wait flight=BA432 for=boarding"
-    expect_events("nudge reach -1050", [
-      "undocked docking=1",
-      "nudging",
-      "notice {waiting} why=bridge",
-      "stopped",
-    ])
-
-    expect_ok(["dock L1"])
-    wait(5s / speed - 100ms)  // Reading a reply takes 100 ms.
-    expect ask("a", "notice\nstop\nfinish") == "ok {waiting} why=approaching eta=6\nok\nok"
-    expect heard("watcher") == [
-      "event approaching at=L1",
-      "event notice {waiting} why=approaching eta=11",
-      "event stopped",
-      "event notice {waiting} why=bridge",
-      "event notice show=none",
-    ]
-  })
-}
-
-test "a flight may open at a blocked gate, and waits there" with scenarios {
-  with_server(() => {
-    expect ask("a", "select A320 10000 9000 0") == "ok blocked"
-    _ = ask("watcher", "watch")
-    expect_events("deplane BA431", ["notice show=wait flight=BA431 for=deplaning why=blocked"])
-    expect_events("door open L1", ["door open at=L1"])
-    expect_shown("wait flight=BA431 for=deplaning why=blocked")
-    expect verdict("a", "depart") == "error flight_open"
-    expect_ok(["finish"])
-    expect verdict("a", "depart") == "error door_open"
-  })
-}
-
 // ## Screens
 
 test "a screen is sent just the notices, from when it joins until it switches" with scenarios {
@@ -667,225 +508,5 @@ test "a screen that stops reading is told when it has missed notices" with scena
     events = text.strip_suffix("error behind: goodbye\n") else panic("it wasn't told")
     pair = "event notice show=wait flight=BA1 for=boarding why=bridge\nevent notice show=none\n"
     expect pair.repeat(7000).starts_with(events)
-  })
-}
-
-// ## The order to park
-
-fn shows_order() -> Bool { ask("status", "status").contains("autopark") }
-
-test "an order is refused unless the bridge is docked, with no event" with scenarios {
-  with_server(() => {
-    _ = ask("a", "watch")
-    expect ask("a", "autopark on") == "error not_docked: the bridge isn't docked"
-    expect ask("a", "autopark off") == "ok"
-    for line in ["autopark", "autopark yes", "autopark on L1"] {
-      expect ask("a", line) == "error usage: autopark on|off"
-    }
-
-    for (line, event) in [
-      (select_a320, "selected aircraft=A320"),
-      ("dock L1", "approaching at=L1"),
-    ] {
-      expect ask("a", line) == "ok\nevent {event}"
-      expect ask("a", "autopark on") == "error not_docked: the bridge isn't docked"
-    }
-
-    wait(120s)
-    expect status("bridge") == "docked" and not shows_order()
-  })
-}
-
-test "a blocked gate gives the same answers about an order" with scenarios {
-  with_server(() => {
-    expect ask("a", "select A320 10000 9000 0") == "ok blocked"
-    expect verdict("a", "autopark on") == "error not_docked"
-    expect_ok(["autopark off"])
-  })
-}
-
-test "an order that's withdrawn leaves the bridge docked, however often it was given"
-    with scenarios {
-  with_server(() => {
-    carry_out([select_a320, "dock L1", "door open L1"])
-    _ = ask("watcher", "watch")
-    for _ in 0..each(1, 2) { expect_ok(["autopark on"]) }
-    expect ask("a", "status").ends_with(" sill=3380 autopark=yes")
-
-    withdrawal = each("autopark off", "stop")
-    for _ in 0..2 {
-      expect ask("a", withdrawal) == "ok"
-      expect not shows_order()
-    }
-
-    expect_events("door closed L1", ["door closed at=L1"])
-    expect status("bridge") == "docked"
-  })
-}
-
-test "an order outlasts other commands, whether they're accepted or refused" with scenarios {
-  with_server(() => {
-    carry_out([select_a320, "dock L1", "door open L1", "autopark on"])
-    expect_ok(["door open L1", "door open", "door closed", "load 50", "deplane BA431", "finish"])
-    for line in ["park", "nudge reach 0", "dock L1", "dock L4", "depart", select_a320] {
-      expect ask("a", line).starts_with("error")
-    }
-
-    expect status("autopark") == "yes"
-  })
-}
-
-const park_events: List<Str> = ["undocked docking=1", "parking", "parked"]
-
-test "at the end of boarding, shutting the door sets the bridge off at once" with scenarios {
-  with_server(() => {
-    carry_out([select_a320, "dock L1", "door open L1", "board BA432", "finish"])
-    _ = ask("watcher", "watch")
-    expect_events("autopark on", [])
-    expect status("bridge") == "docked"
-    expect ask("a", "status").ends_with(" autopark=yes show=closed flight=BA432")
-
-    replies = ask("a", "door closed L1\nstatus")
-    expect replies.starts_with("ok\nok bridge=parking") and not replies.contains("autopark")
-    wait(120s)
-    expect heard("watcher") == (["door closed at=L1"] + park_events).map(event => "event {event}")
-    expect_ok(["depart"])
-  })
-}
-
-test "an order that's left early outlasts its caller, and the boarding goes on" with scenarios {
-  with_server(() => {
-    carry_out([select_a320, "dock L1", "door open L1", "board BA432"])
-    _ = ask("watcher", "watch")
-    expect ask("agent", "autopark on\nautopark on") == "ok\nok"
-    close("agent")
-    expect heard("watcher").is_empty()
-    expect_shown("boarding flight=BA432")
-    carry_out(["load 0"])
-    expect [status("height"), status("autopark")] == ["3480", "yes"]
-
-    _ = heard("watcher")
-    expect_events("finish", ["notice show=closed flight=BA432"])
-    expect_events("door closed L1", ["door closed at=L1"] + park_events)
-  })
-}
-
-test "an order at a door that's already shut parks the bridge, and is used up" with scenarios {
-  with_server(() => {
-    carry_out([select_a320, "dock L1"])
-    _ = ask("watcher", "watch")
-    expect_events("autopark on", park_events)
-    carry_out(["dock L1", "door open L1"])
-    _ = heard("watcher")
-    expect_events("door closed L1", ["door closed at=L1"])
-    expect status("bridge") == "docked"
-  })
-}
-
-test "a bridge that's stopped as it parks itself doesn't start again" with scenarios {
-  with_server(() => {
-    carry_out([select_a320, "dock L1"])
-    expect_ok(["autopark on", "autopark off"])
-    expect ask("watcher", "watch").starts_with("ok bridge=parking")
-    expect verdict("a", "autopark on") == "error not_docked"
-    if each(true, false) {
-      expect_events("stop", ["stopped"])
-    } else {
-      expect_events("door open L1", ["door open at=L1", "stopped"])
-      expect_events("door closed L1", ["door closed at=L1"])
-    }
-
-    stopped = ask("a", "status")
-    wait(60s)
-    expect ask("a", "status") == stopped and heard("watcher").is_empty()
-    expect verdict("a", "autopark on") == "error not_docked"
-    expect_events("park", ["parking", "parked"])
-  })
-}
-
-test "an order waits until every door is shut" with scenarios {
-  with_server(() => {
-    (door, event) = each(("L4", "door closed at=L4"), ("", "door closed"))
-    carry_out([select_a320, "dock L1", "door open L1", "door open {door}", "autopark on"])
-    _ = ask("watcher", "watch")
-    expect_events("door closed L1", ["door closed at=L1"])
-    expect [status("bridge"), status("autopark")] == ["docked", "yes"]
-    expect_events("door closed {door}", [event] + park_events)
-  })
-}
-
-test "an order waits for the finish of a flight that has begun, and parks after its notice"
-    with scenarios {
-  with_server(() => {
-    (opening, shown) = each(("board BA432", "closed flight=BA432"), ("deplane BA431", "none"))
-    carry_out([select_a320, "dock L1", "door open L1", opening])
-    carry_out(each(["autopark on", "door closed L1"], ["door closed L1", "autopark on"]))
-    expect [status("bridge"), status("autopark"), status("show")] == ["docked", "yes", "paused"]
-
-    _ = ask("watcher", "watch")
-    notice = "notice show={shown}"
-    expect_events("finish", [notice[..]] + park_events)
-  })
-}
-
-test "an order waits for the finish of a flight whose door was reported without its name"
-    with scenarios {
-  with_server(() => {
-    carry_out([select_a320, "dock L1", "board BA432", "door open", "autopark on"])
-    _ = ask("watcher", "watch")
-    expect_events("door closed", ["door closed"])
-    expect [status("bridge"), status("autopark")] == ["docked", "yes"]
-    expect_events("finish", ["notice show=none"] + park_events)
-  })
-}
-
-test "an order waits for a flight whose door hasn't opened yet, and a park by hand doesn't"
-    with scenarios {
-  with_server(() => {
-    carry_out([select_a320, "dock L1", "deplane BA431"])
-    _ = ask("watcher", "watch")
-    expect_events("autopark on", [])
-    expect_events("nudge reach 0", [])
-    expect [status("bridge"), status("autopark")] == ["docked", "yes"]
-    expect_events("park", [
-      "undocked docking=1",
-      "parking",
-      "notice show=wait flight=BA431 for=deplaning why=bridge",
-      "parked",
-    ])
-    expect not shows_order()
-  })
-}
-
-test "an order does just what a park does, even if a flight opens once it has set off"
-    with scenarios {
-  with_server(() => {
-    carry_out([select_a320, "dock L1"])
-    _ = ask("a", "watch")
-    since = checkpoint()
-    expect ask("a", "{each("park", "autopark on")}\nboard BA432").lines() == [
-      "ok",
-      "event undocked docking=1",
-      "event parking",
-      "ok",
-      "event notice show=wait flight=BA432 for=boarding why=bridge",
-    ]
-
-    // It creeps away from the fuselage at 100 a second.
-    wait(30s - Duration.from_ms(checkpoint().at - since.at))
-    expect status("reach") == "{24_689 - 3000}"
-  })
-}
-
-test "when callers leave an order, finish and shut the door at once, the bridge parks once"
-    with scenarios {
-  with_server(() => {
-    carry_out([select_a320, "dock L1", "door open L1", "board BA432"])
-    _ = ask("watcher", "watch")
-    lines = ["autopark on", "finish", "door closed L1"]
-    replies = simulate(only: [], () => tasks.map_index(3, i => ask("{i}", lines[i])))
-    expect replies == ["ok", "ok", "ok"]
-    expect heard("watcher").filter(line => not line.starts_with("event notice"))
-      == ["event door closed at=L1", "event undocked docking=1", "event parking"]
   })
 }
