@@ -5,15 +5,18 @@ import ./scenes/helpers {
   arguments, ask, at_a320_door, carry_out, expect_ok, heard, select_a320, with_server,
 }
 
-// Checks that an edit to the sample fleet stops the server, with a complaint that has these
+// Runs the server, and checks that it exits without listening, with a complaint that has these
 // phrases.
+fn expect_exit(words: [Text], exit_code: Int, phrases: [Str]) {
+  ended = run_command(words.join(" "))
+  expect ended.exit_code == exit_code and not ended.stdout.contains("listening")
+  for phrase in phrases { expect ended.stderr.contains(phrase) }
+}
+
+// Checks that an edit to the sample fleet stops the server.
 fn expect_no_start(old_text: Str, new_text: Str, phrases: [Str]) {
   broken = samples.fleet_file.replace(old_text, new_text)
-  with_server(fleet_file: broken, autostart: false, () => {
-    ended = run_command(arguments().join(" "))
-    expect ended.exit_code == 2 and not ended.stdout.contains("listening")
-    for phrase in phrases { expect ended.stderr.contains(phrase) }
-  })
+  with_server(fleet_file: broken, autostart: false, () => expect_exit(arguments(), 2, phrases))
 }
 
 // ## Starting and stopping
@@ -23,6 +26,18 @@ test "the bridge starts parked" with scenarios {
     expect ask("a", "status")
       == "ok bridge=parked cross=no swing=0.00 reach=12000 height=4000 slope=0.00"
   })
+}
+
+test "the server exits with 2 for a speed that's out of range, or a missing fleet file"
+    with scenarios {
+  with_server(autostart: false, () => {
+    for speed in [0, 101] { expect_exit(arguments(speed), 2, ["speed"]) }
+    expect_exit(["--listen", "127.0.0.1:8090", "--fleet", "missing.json"], 2, ["missing.json"])
+  })
+}
+
+test "the server exits with 1 if its port is in use" with scenarios {
+  with_server(() => expect_exit(arguments(), 1, ["8090"]))
 }
 
 test "a faster bridge reports every tick's changes, and a restart forgets everything"

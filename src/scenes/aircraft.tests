@@ -227,6 +227,17 @@ test "the same figures, another aircraft or a docked bridge make no correction" 
   })
 }
 
+test "a stop's figures are compared as numbers, and not as the place that they mean"
+    with scenarios {
+  with_server(() => {
+    expect_ok(["select A320 -15000 18000 180"])
+    _ = ask("watcher", "watch")
+    expect verdict("a", "select A321 15000 18000 0") == "error unknown_aircraft"
+    expect verdict("a", "select A320 -15000 18000 180.00") == "error occupied"
+    expect_events("select A320 -15000 18000 -180", ["selected aircraft=A320"])
+  })
+}
+
 test "when callers dock and correct the stop at once, the bridge never docks at the old one"
     with scenarios {
   with_server(() => {

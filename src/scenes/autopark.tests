@@ -90,6 +90,22 @@ test "an order that's left early outlasts its caller, and the boarding goes on" 
   })
 }
 
+test "an order doesn't follow the bridge to another door" with scenarios {
+  with_server(() => {
+    carry_out(["select B789 15000 18000 0", "dock L1", "deplane BA431", "autopark on"])
+    _ = ask("watcher", "watch")
+    expect verdict("a", "dock R9") == "error unknown_door"
+    expect status("autopark") == "yes"
+
+    carry_out(["dock L2"], move_time: 120s)
+    expect heard("watcher").last_where(line => not line.starts_with("event notice"))
+      == "event ready docking=2 swing=22.10 reach=36050 height=4420 slope=1.17"
+    expect not shows_order()
+    expect_events("finish", ["notice show=none"])
+    expect status("bridge") == "docked"
+  })
+}
+
 // ## What it waits for
 
 test "an order waits until every door is shut" with scenarios {
@@ -214,6 +230,47 @@ test "a bridge that's stopped as it parks itself doesn't start again" with scena
     expect ask("a", "status") == stopped and heard("watcher").is_empty()
     expect verdict("a", "autopark on") == "error not_docked"
     expect_events("park", ["parking", "parked"])
+  })
+}
+
+test "a corrected stop ends the move of a bridge that's parking itself" with scenarios {
+  with_server(() => {
+    carry_out([select_a320, "dock L1"])
+    _ = ask("watcher", "watch")
+    expect_ok(["autopark on"])
+    expect heard("watcher") == ["event undocked docking=1", "event parking"]
+    expect_events("select A320 15000 19000 0", ["selected aircraft=A320", "stopped"])
+
+    stopped = ask("a", "status")
+    wait(60s)
+    expect ask("a", "status") == stopped and not shows_order()
+    expect_events("park", ["parking", "parked"])
+  })
+}
+
+test "a door that's shut and at once reopened uses up the order, and leaves the bridge undocked"
+    with scenarios {
+  with_server(() => {
+    carry_out([select_a320, "dock L1", "door open L1", "autopark on"])
+    _ = ask("watcher", "watch")
+    expect ask("a", "door closed L1\ndoor open L1") == "ok\nok"
+    expect heard("watcher") == [
+      "event door closed at=L1",
+      "event undocked docking=1",
+      "event parking",
+      "event door open at=L1",
+      "event stopped",
+    ]
+
+    expect_events("load 0", [])
+    expect status("height") == "3380"
+    expect verdict("a", "dock L1") == "error door_open"
+    expect_events("door closed L1", ["door closed at=L1"])
+    expect_events("dock L1", [
+      "approaching at=L1",
+      "docked at=L1 docking=2",
+      "ready docking=2 swing=35.90 reach=24689 height=3480 slope=-2.11",
+    ])
   })
 }
 

@@ -1,7 +1,8 @@
 // Scenes of what ends a connection, and what doesn't.
 import server/scenarios { close, wait, write_bytes }
 import ./helpers {
-  ask, carry_out, expect_events, expect_ok, heard, is_closed, select_a320, status, with_server,
+  ask, carry_out, expect_events, expect_ok, heard, is_closed, select_a320, status, verdict,
+  with_server,
 }
 
 // ## Bad lines
@@ -38,6 +39,19 @@ test "a typo cuts off neither the operator of a moving bridge nor a watcher" wit
     expect ask("operator", "status").starts_with("ok bridge=nudging")
     expect_events("stop", ["stopped"])
     expect status("reach").to_int() is some(reach) and 12_000 < reach < 17_000
+  })
+}
+
+test "a typo after nothing but errors closes the connection" with scenarios {
+  with_server(() => {
+    expect verdict("a", "finish") == "error no_flight"
+    expect ask("a", "stop now") == "error usage: stop"
+    typo = write_bytes("a", "STOP\n", 1s)
+    expect typo.bytes() == "error unknown_command: goodbye\n" and typo.is_closed()
+
+    page = write_bytes("page", "status / HTTP/1.1\nHost: gate\nnudge reach 1000\n", 1s)
+    expect page.bytes() == "error usage: status\nerror unknown_command: goodbye\n"
+    expect page.is_closed() and status("bridge") == "parked"
   })
 }
 

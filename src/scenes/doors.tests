@@ -26,6 +26,16 @@ test "with the door open, the bridge follows the sill and does nothing else" wit
   })
 }
 
+test "an open door comes after a reason about the door that's named, and before the bridge's travel"
+    with scenarios {
+  with_server(() => {
+    carry_out([select_a320, "dock L1", "door open L1"])
+    expect verdict("a", "dock R9") == "error unknown_door"
+    expect verdict("a", "dock L1") == "error already_docked"
+    for line in ["dock L4", "nudge reach 99999"] { expect verdict("a", line) == "error door_open" }
+  })
+}
+
 test "a door that opens while the bridge is retracting stops it" with scenarios {
   with_server(() => {
     carry_out([select_a320, "dock L1"])

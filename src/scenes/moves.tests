@@ -146,3 +146,23 @@ test "nobody may cross until the floor has caught up with a sill that jumps" wit
     expect status("cross") == "yes"
   })
 }
+
+// ## Reasons to refuse a move during another
+
+test "during a move, an empty gate comes before being busy" with scenarios {
+  with_server(() => {
+    expect_ok(["nudge reach 5000"])
+    expect verdict("a", "dock L1") == "error no_aircraft"
+  })
+}
+
+test "being busy comes after an unknown door, and before the bridge's travel" with scenarios {
+  with_server(() => {
+    carry_out([select_a320, "dock L1"])
+    expect_ok(["park"])
+    expect verdict("a", "dock R9") == "error unknown_door"
+    for line in ["dock L1", "nudge reach 99999", "park"] {
+      expect verdict("a", line) == "error busy"
+    }
+  })
+}
