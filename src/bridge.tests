@@ -2,7 +2,7 @@
 import random
 import ./plain { Plan, precision }
 import ./pose { Degrees }
-import ./samples
+import ./samples { Model }
 
 fn Aircraft.plan(self, at: Pose) -> Plan { plain.plan(@outline, @stop, at) }
 
@@ -54,7 +54,6 @@ fn Bridge.push(edit self, nudge: fn(Int) -> Nudge) {
 type X = Int where 10_000 <= it <= 20_000
 type Y = Int where 14_000 <= it <= 24_000
 type Turn = Degrees where -20 <= it <= 20
-type Model = a320 | b789 | e175
 type Action = extend | swing_left | swing_right | dock_first | dock_last | park | door | load(Load)
 
 fn Bridge.play_shift(edit self, outline: Outline, actions: [(Action, u8)]) {
@@ -99,7 +98,7 @@ test "the bridge keeps its distance through any shift, and can always park" (
   actions: [(Action, u8); 6],
 ) {
   set_time_limit(120s)
-  outline = samples.outline(model.name.upper_ascii())
+  outline = samples.outline(model.fleet_name)
   var bridge = Bridge.new()
   bridge.obey(:select(outline.name, Stop { x, y, skew }), [outline])
   if bridge.is_blocked { return }
@@ -196,7 +195,7 @@ fn is_fair(refusal: Refusal, aircraft: Aircraft, door: fleet.Door) -> Bool {
 }
 
 test "each aircraft is served at its first door, wherever it stops near the mark" {
-  outline = samples.outline(each(Model.all).name.upper_ascii())
+  outline = samples.outline(each(Model.all).fleet_name)
   stop = Stop { x: each(13_000, 17_000), y: each(17_000, 19_000), skew: each(-3, 3) }
   var bridge = Bridge.new()
   bridge.obey(:select(outline.name, stop), [outline])

@@ -2,10 +2,8 @@ import random
 import ./aircraft { Stop }
 import ./fleet
 import ./plain { Gaps, Plan, precision }
-import ./pose { Reach, Swing }
-import ./samples
-
-fn pose_at(swing: Swing, reach: Reach) -> Pose { Pose { swing, reach, height: 4000 } }
+import ./pose { Swing }
+import ./samples { pose_at }
 
 test "the cab stops short of an engine, on either side of the aircraft" {
   // The engine's intake is straight ahead, 31,200 from the pivot.

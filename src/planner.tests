@@ -1,6 +1,6 @@
 import ./clearance { fuselage_gap, is_clear }
 import ./pose { parked }
-import ./samples
+import ./samples { Model }
 
 test "a berth follows where the aircraft actually stopped" {
   // The cab's middle is 5000 aft of the nose, and 3525 out from the center line.
@@ -59,7 +59,6 @@ test "a bridge that's only just out of line backs out of the slow zone" {
 type X = Int where 0 <= it <= 30_000
 type Y = Int where 10_000 <= it <= 35_000
 type Turn = Degrees where -45 <= it <= 45
-type Model = a320 | b789 | e175
 
 test "from any clear pose, the bridge can park, and can reach each door whose berth is clear" (
   model: Model,
@@ -68,7 +67,7 @@ test "from any clear pose, the bridge can park, and can reach each door whose be
   skew: Turn,
   start: Pose,
 ) {
-  aircraft = samples.aircraft(model.name.upper_ascii(), x, y, skew)
+  aircraft = samples.aircraft(model.fleet_name, x, y, skew)
   if not clearance.leaves_room_to_swing(aircraft) or not is_clear(aircraft, start) { return }
   expect route.through(aircraft, start, waypoints(aircraft, start, parked)).last() == parked
 

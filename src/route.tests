@@ -1,7 +1,5 @@
-import ./pose { Reach, Swing, parked }
-import ./samples
-
-fn pose_at(swing: Swing, reach: Reach) -> Pose { Pose { swing, reach, height: 4000 } }
+import ./pose { parked }
+import ./samples { pose_at }
 
 test "at an empty gate, the cab goes at full speed" {
   expect through(none, parked, [pose_at(0, 12_120)]).map(at => Int(at.reach))

@@ -4,13 +4,20 @@ import math { tau }
 import random { Rng }
 import ./aircraft { Aircraft, Coordinate, Skew, Stop }
 import ./fleet { Door, Fleet, Length, Outline, Polygon }
-import ./pose { Degrees, Pose }
+import ./pose { Degrees, Pose, Reach, Swing }
 
 pub const fleet_file: [u8] = embed "../fleet.json"
 
 // The corners of two of its shapes, as they're written there.
 pub const a320_wing = "[12000, 0], [20700, 17900], [22200, 17900], [19000, 6300], [19000, 0]"
 pub const a320_engine = "[11200, 4550], [11200, 6950], [15600, 6950], [15600, 4550]"
+
+// The aircraft in that file, for a test to choose among.
+pub table Model | fleet_name: Str {
+  a320          | "A320"
+  b789          | "B789"
+  e175          | "E175"
+}
 
 pub fn outline(name: Str) -> Outline {
   outlines = json.decode_strict<Fleet>(fleet_file) catch e { panic("fleet.json: {e}") }
@@ -20,6 +27,8 @@ pub fn outline(name: Str) -> Outline {
 pub fn aircraft(name: Str, x: Coordinate, y: Coordinate, skew: Skew = 0) -> Aircraft {
   Aircraft(outline(name), Stop { x, y, skew })
 }
+
+pub fn pose_at(swing: Swing, reach: Reach) -> Pose { Pose { swing, reach, height: 4000 } }
 
 pub fn random_pose(edit rng: Rng) -> Pose {
   Pose {
