@@ -83,26 +83,6 @@ fn is_accepted_stretched(shape: [(Int, Int)], edit rng: random.Rng) -> Bool {
   Polygon.of(corners) is not none
 }
 
-// The shoelace formula.
-fn twice_area(shape: [(Int, Int)]) -> Int {
-  var total = 0
-  for index, from in shape {
-    to = shape[(index + 1) % shape.size]
-    total += from.0 * to.1 - to.0 * from.1
-  }
-
-  total.abs()
-}
-
-test "every shape that's accepted has an area, and that's enough for a triangle" (seed: u32) {
-  var rng = random.new(seed)
-  for _ in 0..100 {
-    shape = small_shape(edit rng)
-    is_accepted = is_accepted_stretched(shape, edit rng)
-    if is_accepted or shape.size == 3 { expect is_accepted == (twice_area(shape) > 0) }
-  }
-}
-
 // Walks the boundary of a small shape, in steps so short that any two edges that meet do so on a
 // step. On this grid they meet at a half, third, quarter, fifth, sixth or eighth of their length.
 fn goes_round_without_meeting_itself(shape: [(Int, Int)]) -> Bool {
@@ -119,6 +99,7 @@ fn goes_round_without_meeting_itself(shape: [(Int, Int)]) -> Bool {
   not visited.is_empty()
 }
 
+// A shape with no area fails this too, since its walk goes nowhere or comes back the way it went.
 test "a shape is accepted exactly when a walk round it passes no point twice" (seed: u32) {
   var rng = random.new(seed)
   for _ in 0..100 {
