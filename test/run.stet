@@ -31,20 +31,55 @@ fn largest_fleet() -> Text {
     """
 }
 
-fn every_door(state: Str) -> Text { List.filled_by(16, i => "door {state} L{i}\n").join("") }
+fn every_door(state: Str) -> Text { List.filled_by(16, i => "door {state} L{i}").join("\n") }
 
 fn read_line(edit connection: Connection) -> Text { connection.read_line(1000).utf8_lossy() }
 
-// Returns the first word of each event, up to and including `last`.
-fn events_until(edit connection: Connection, last: Str) -> List<Text> {
+// Returns the first word of each of the next `count` events.
+fn read_events(edit connection: Connection, count: Int) -> List<Text> {
   var names = List<Text>()
-  while names.last() != last {
+  while names.size < count {
     line = read_line(edit connection)
     if line.starts_with("error") { panic("{line}") }
     if line.strip_prefix("event ") is some(event) { names.push(event.cut(' ').0) }
   }
 
   names
+}
+
+// Each step has some requests, and the first word of each event that they give.
+fn steps() -> List<(Text, Text)> {
+  sixteen_doors = "door ".repeat(16)
+  [
+    // An aircraft that blocks the gate departs, and the next one's stop is corrected.
+    ("select BIG 0 0 0", "selected blocked"),
+    ("depart", "departed"),
+    ("select BIG 0 0 0", "selected blocked"),
+    ("select BIG 200000 -200000 180", "selected"),
+
+    // The bridge is sent as far from the door as it goes, so that it has the longest way to plan.
+    ("nudge swing -90", "nudging stopped"),
+    ("select BIG -60000 20000 10", "selected"),
+    ("nudge reach 33000", "nudging stopped"),
+    ("dock L0", "approaching slowing docked ready"),
+    ("nudge reach -30000", "undocked nudging stopped"),
+
+    // A flight boards with every door open. L0, the bridge's own, comes first and changes the
+    // notice.
+    ("board {longest_flight}", "notice"),
+    ("dock L0", "approaching notice slowing docked ready notice"),
+    ("{every_door("open")}\ndoor open", "door notice {sixteen_doors}"),
+    ("load 0", "hold notice resume notice"),
+    ("{every_door("closed")}\ndoor closed", "door notice {sixteen_doors}"),
+    ("finish", "notice"),
+    ("park", "undocked parking parked"),
+
+    // An order to park waits for every door.
+    ("dock L15", "approaching slowing docked ready"),
+    ("{every_door("open")}\nautopark on", sixteen_doors),
+    (every_door("closed"), "{sixteen_doors} undocked parking parked"),
+    ("depart", "departed notice"),
+  ]
 }
 
 // A screen has had the notices of one boarding, and no other event.
@@ -96,38 +131,17 @@ fn main() {
   screen.send("watch notices\n")
   if read_line(edit screen) != "ok show=none" { panic("there's a notice already") }
 
-  // The bridge is sent as far from the door as it goes, so that it has the longest way to plan.
   var operator = watchers.pop() else panic("there are watchers"), heard = List<Text>()
-  for (lines, last) in [
-    ("select BIG 0 0 0\ndepart\n", "departed"),
-    ("select BIG 0 0 0\nselect BIG 200000 -200000 180\nnudge swing -90\n", "stopped"),
-    ("select BIG -60000 20000 10\n", "selected"),
-    ("nudge reach 33000\n", "stopped"),
-    ("dock L0\n", "ready"),
-    ("nudge reach -30000\n", "stopped"),
-    ("board {longest_flight}\ndock L0\n", "ready"),
-    ("{every_door("open")}door open\nload 0\n", "resume"),
-    ("{every_door("closed")}door closed\nfinish\npark\n", "parked"),
-    ("dock L15\n", "ready"),
-    ("{every_door("open")}autopark on\n{every_door("closed")}", "parked"),
-    ("depart\n", "departed"),
-  ] {
-    operator.send(lines)
-    heard.append(events_until(edit operator, last))
+  for (requests, events) in steps() {
+    operator.send("{requests}\n")
+    expected = events.words().map(word => copy word)
+    names = read_events(edit operator, expected.size)
+    if names != expected { panic("`{requests}` gave {names}, and not {expected}") }
+    heard.append(names)
   }
 
-  expected = "selected blocked departed selected blocked selected nudging stopped "
-    + "selected nudging stopped "
-    + "approaching slowing docked ready undocked nudging stopped "
-    + "notice approaching notice slowing docked ready notice "
-    + "door notice {"door ".repeat(16)}hold notice resume notice "
-    + "door notice {"door ".repeat(16)}notice undocked parking parked "
-    + "approaching slowing docked ready {"door ".repeat(32)}undocked parking parked departed"
-  if heard.join(" ") != expected { panic("wrong events: {heard}") }
   for edit watcher in watchers {
-    blocked_visit = events_until(edit watcher, "departed")
-    turnaround = events_until(edit watcher, "departed")
-    if blocked_visit + turnaround != heard { panic("a watcher heard something else") }
+    if read_events(edit watcher, heard.size) != heard { panic("a watcher heard something else") }
   }
 
   check_screen(edit screen)
