@@ -29,6 +29,8 @@ pub type Command =
   | autopark_on
   | autopark_off
 
+pub spec fn Command.is_move(self) -> Bool { self is :dock(_) | :park | :nudge(_) }
+
 pub type Purpose = nudge | park | dock(Berth)
 
 // A route, and how far along it the bridge is. It's frozen because each change copies the bridge.
@@ -254,17 +256,17 @@ pub fn Bridge.obey(edit self, command: Command, outlines: [Outline]) fails Refus
 
   // There's one move and one flight at a time, and an aircraft goes only while the bridge is parked
   // or blocked.
-  claim if succeeds and command is :dock(_) | :park | :nudge(_) { (old self).is_free_to_move() }
+  claim if succeeds and command.is_move() { (old self).is_free_to_move() }
   claim if succeeds and command is :select(_, _) | :depart | :open_flight(_) | :finish_flight {
     (old self).must_accept(command, outlines)
   }
 
   // A blocked gate refuses every move, ahead of any other reason.
-  claim if old @is_blocked and command is :dock(_) | :park | :nudge(_) { fails :blocked }
+  claim if old @is_blocked and command.is_move() { fails :blocked }
 
   // So does a flight that has begun, and any open flight refuses a departure.
-  claim if old @stage is :begun(_) and command is :dock(_) | :park | :nudge(_) { fails :in_use }
-  claim if old @stage is :waiting(_) | :begun(_) and command is :depart { fails :flight_open }
+  claim if old @stage is :begun(_) and command.is_move() { fails :in_use }
+  claim if (old @stage).has_open_flight() and command is :depart { fails :flight_open }
 
   // Nothing but a `finish` lets the bridge go once there may be people in it.
   claim if old @stage is :begun(_) and command is not :finish_flight { @stage == old @stage }
@@ -430,15 +432,15 @@ spec fn Bridge.must_accept(self, command: Command, outlines: [Outline]) -> Bool 
     :depart => @aircraft is not none
       and (@is_parked() or @is_blocked)
       and @open_doors.is_empty()
-      and @stage is :idle | :closed(_)
+      and not @stage.has_open_flight()
     :dock(name) => @can_dock(name)
     :park => @can_park()
     :nudge(nudge) => @can_nudge(nudge)
     :stop | :autopark_off => true
     :open_door(door) | :close_door(door) => has_door(@aircraft, door)
     :set_load(_) => @aircraft is not none
-    :open_flight(_) => @aircraft is not none and @stage is :idle | :closed(_)
-    :finish_flight => @stage is :waiting(_) | :begun(_)
+    :open_flight(_) => @aircraft is not none and not @stage.has_open_flight()
+    :finish_flight => @stage.has_open_flight()
     :autopark_on => @motion is :docked(_)
   }
 }

@@ -22,7 +22,7 @@ pub table Refusal  | message: Str {
   hits_fuselage    | "the move would hit the fuselage"
 }
 
-pub table blocked_by(part: Part) -> Refusal {
+pub table too_close_to(part: Part) -> Refusal {
   :engine   => :engine_clearance
   :wing     => :wing_clearance
   :fuselage => :hits_fuselage

@@ -119,7 +119,7 @@ pub fn Reporter.handle(edit self, command: Command, outlines: [Outline]) -> List
   // **An ordinary park.** An order does and reports just what a `park` after the command would.
   claim if obeyed(old @bridge, command, outlines) is some(commanded) {
     if commanded.has_park_order
-        and commanded.stage is :idle | :closed(_)
+        and not commanded.stage.has_open_flight()
         and obeyed(commanded, :park, outlines) is some(parking) {
       succeeds
         and identical(@bridge, parking)
@@ -139,22 +139,20 @@ pub fn Reporter.handle(edit self, command: Command, outlines: [Outline]) -> List
   // **No order is forgotten,** or kept waiting once no flight is open and the bridge can park.
   claim if is_ordered { @bridge.has_park_order or @bridge.motion is :moving(_) }
   claim if succeeds and @bridge.has_park_order {
-    @bridge.stage is :waiting(_) | :begun(_) or not @bridge.can_park()
+    @bridge.stage.has_open_flight() or not @bridge.can_park()
   }
 
   // **No surprise.** The bridge leaves a door only if it's told to, and never while someone may be
   // in a doorway or the tunnel.
   claim if was_docked and @bridge.motion is not :docked(_) {
-    (is_ordered or command is :dock(_) | :park | :nudge(_))
+    (is_ordered or command.is_move())
       and @bridge.open_doors.is_empty()
       and (old @bridge.stage is not :begun(_) or command is :finish_flight)
   }
 
   // **No flight is left behind.** While one is open, begun or not, only a caller's own move takes
   // the bridge from the door.
-  claim if was_docked
-      and @bridge.stage is :waiting(_) | :begun(_)
-      and command is not :dock(_) | :park | :nudge(_) {
+  claim if was_docked and @bridge.stage.has_open_flight() and not command.is_move() {
     @bridge.motion == old @bridge.motion
   }
 

@@ -138,7 +138,7 @@ pub fn through(aircraft: Aircraft?, start: Pose, waypoints: [Pose]) -> List<Pose
       decreases remaining(at, waypoint)
 
       at = next_pose(aircraft, at, waypoint)
-      if clearance.obstruction(aircraft, at) is some(part) { fail refusal.blocked_by(part) }
+      if clearance.obstruction(aircraft, at) is some(part) { fail refusal.too_close_to(part) }
       poses.push(at)
     }
   }
