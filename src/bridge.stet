@@ -225,6 +225,29 @@ pub fn Bridge.crossing(self) -> Crossing {
   crossing_at(@motion, @pose, @load)
 }
 
+pub fn Bridge.has_open_way(self) -> Bool { is_way_open(@motion, @pose, @load, @open_doors) }
+
+// The next three take a bridge's fields loose, because they're used partway through a change. Until
+// `note_crossing` has run, the bridge may break its type's claims, and such a value can't be passed
+// to any function, even as `self`. For a whole bridge, use `crossing` and `has_open_way`.
+
+// Ends each change that could let passengers across. The docking becomes ready if it's now safe to
+// cross, and a waiting flight begins if the way is open.
+fn note_crossing(
+  edit last_ready: Int,
+  edit stage: Stage,
+  docking: Int,
+  motion: Motion,
+  at: Pose,
+  load: Load,
+  open_doors: Set<DoorId>,
+) {
+  if crossing_at(motion, at, load) is :yes { last_ready = docking }
+  if stage is :waiting(waiting) and is_way_open(motion, at, load, open_doors) {
+    stage = :begun(waiting)
+  }
+}
+
 fn crossing_at(motion: Motion, at: Pose, load: Load) -> Crossing {
   :docked(berth) = motion else return :not_docked
   sill = berth.door.sill(load)
@@ -235,8 +258,6 @@ fn crossing_at(motion: Motion, at: Pose, load: Load) -> Crossing {
   leveled = Pose { ..at, height: sill }
   if leveled.has_acceptable_slope() { :yes } else { :hold(:slope) }
 }
-
-pub fn Bridge.has_open_way(self) -> Bool { is_way_open(@motion, @pose, @load, @open_doors) }
 
 // The way is open if it's safe to cross, and the door that the bridge is at is open by name.
 fn is_way_open(motion: Motion, at: Pose, load: Load, open_doors: Set<DoorId>) -> Bool {
@@ -380,48 +401,19 @@ pub fn Bridge.obey(edit self, command: Command, outlines: [Outline]) fails Refus
   claim if old @motion is :docked(berth) and command == :dock(berth.door.name) { fails }
 
   match command {
-    :select(name, stop) => {
-      outline = outlines.first_where(each => each.name == name) else fail Refusal.unknown_aircraft
-      @select(outline, stop)
-    }
+    :select(name, stop) => @select(find_outline(outlines, name), stop)
     :depart => @depart()
     :dock(name) => @dock(name)
     :park => @park()
     :nudge(nudge) => @nudge(nudge)
-    :stop => {
-      @stop()
-      @has_park_order = false
-    }
-    :open_door(door) => {
-      // The door is the crew's to open, so this is never refused for where the bridge is.
-      @check_has_door(door)
-      @stop()
-      @open_doors.add(door)
-    }
-    :close_door(door) => {
-      @check_has_door(door)
-      @open_doors.swap_remove(door)
-    }
-    :set_load(load) => {
-      @check_has_aircraft()
-      @load = load
-      if crossing_at(@motion, @pose, @load) is :yes { @last_ready = @dockings }
-    }
-    :open_flight(opened) => {
-      @check_has_aircraft()
-      @check_no_flight()
-      @stage = :waiting(opened)
-    }
+    :stop => @stop()
+    :open_door(door) => @open_door(door)
+    :close_door(door) => @close_door(door)
+    :set_load(load) => @set_load(load)
+    :open_flight(opened) => @open_flight(opened)
     :finish_flight => @finish_flight()
-    :autopark_on => {
-      if @motion is not :docked(_) { fail Refusal.not_docked }
-      @has_park_order = true
-    }
-    :autopark_off => @has_park_order = false
-  }
-
-  if @stage is :waiting(waiting) and is_way_open(@motion, @pose, @load, @open_doors) {
-    @stage = :begun(waiting)
+    :autopark_on => @give_park_order()
+    :autopark_off => @withdraw_park_order()
   }
 }
 
@@ -488,6 +480,10 @@ spec fn Bridge.goes_straight_in_if_lined_up(self) -> Bool {
   not is_lined_up or route.goes_straight_in(move.poses, goal)
 }
 
+fn find_outline(outlines: [Outline], name: Name) -> read Outline {
+  outlines.first_where(each => each.name == name) else fail Refusal.unknown_aircraft
+}
+
 // Places an aircraft at an empty gate, or corrects the stop of the one that's there. It's there
 // whatever we answer, so it's never refused for being too close.
 fn Bridge.select(edit self, outline: Outline, stop: Stop) {
@@ -500,7 +496,7 @@ fn Bridge.select(edit self, outline: Outline, stop: Stop) {
     @load = 100
   }
 
-  @stop()  // No route has been checked against this stop.
+  @end_move()  // No route has been checked against this stop.
   arrival = Aircraft(outline, stop)
   @is_blocked = not clearance.leaves_room_to_swing(arrival) or not is_clear(arrival, @pose)
   @aircraft = arrival
@@ -562,9 +558,47 @@ fn Bridge.nudge(edit self, nudge: Nudge) {
   @has_park_order = false
 }
 
-// A docked bridge stays docked, and goes on following the sill.
 fn Bridge.stop(edit self) {
+  @end_move()
+  @withdraw_park_order()
+}
+
+// A docked bridge stays docked, and goes on following the sill.
+fn Bridge.end_move(edit self) {
   if @motion is :moving(_) { @motion = :resting }
+}
+
+fn Bridge.give_park_order(edit self) {
+  if @motion is not :docked(_) { fail Refusal.not_docked }
+  @has_park_order = true
+}
+
+fn Bridge.withdraw_park_order(edit self) { @has_park_order = false }
+
+// The door is the crew's to open, so this is never refused for where the bridge is.
+fn Bridge.open_door(edit self, door: DoorId) {
+  @check_has_door(door)
+  @end_move()
+  @open_doors.add(door)
+  note_crossing(edit @last_ready, edit @stage, @dockings, @motion, @pose, @load, @open_doors)
+}
+
+fn Bridge.close_door(edit self, door: DoorId) {
+  @check_has_door(door)
+  @open_doors.swap_remove(door)
+}
+
+fn Bridge.set_load(edit self, load: Load) {
+  @check_has_aircraft()
+  @load = load
+  note_crossing(edit @last_ready, edit @stage, @dockings, @motion, @pose, @load, @open_doors)
+}
+
+fn Bridge.open_flight(edit self, opened: Flight) {
+  @check_has_aircraft()
+  @check_no_flight()
+  @stage = :waiting(opened)
+  note_crossing(edit @last_ready, edit @stage, @dockings, @motion, @pose, @load, @open_doors)
 }
 
 fn Bridge.finish_flight(edit self) {
@@ -664,10 +698,7 @@ pub fn Bridge.tick(edit self) {
     }
   }
 
-  if crossing_at(@motion, @pose, @load) is :yes { @last_ready = @dockings }
-  if @stage is :waiting(waiting) and is_way_open(@motion, @pose, @load, @open_doors) {
-    @stage = :begun(waiting)
-  }
+  note_crossing(edit @last_ready, edit @stage, @dockings, @motion, @pose, @load, @open_doors)
 }
 
 spec fn Bridge.has_finished(self, move: Move) -> Bool {
