@@ -516,21 +516,19 @@ fn Bridge.dock(edit self, name: Name) {
   claim if (old self).can_dock(name) { succeeds }
   claim if succeeds { @goes_straight_in_if_lined_up() }
 
-  // These two come even before an unknown door.
-  @check_not_in_use()
-  @check_not_blocked()
+  // Any reason about the door that's named comes between the two halves of `check_may_move`.
+  @check_not_locked()
   aircraft = @aircraft else fail Refusal.no_aircraft
   door =
     aircraft.outline.doors.first_where(each => each.name == name) else fail Refusal.unknown_door
   if @motion is :docked(current) and current.door.name == name { fail Refusal.already_docked }
-  @check_may_move()
+  @check_ready_to_start()
 
   berth = planner.berth(aircraft, door) else fail Refusal.beyond_travel
   goal = berth.at_height(door.sill(@load))
   poses = route.through(@aircraft, @pose, planner.waypoints_to_door(@aircraft, @pose, goal))
   if not goal.has_acceptable_slope() { fail Refusal.too_steep }
-  @motion = :moving(Move { purpose: :dock(berth), poses: Frozen.of(poses) })
-  @has_park_order = false
+  @set_off(:dock(berth), poses)
 }
 
 fn Bridge.park(edit self) {
@@ -539,8 +537,7 @@ fn Bridge.park(edit self) {
   @check_may_move()
   if @is_parked() { return }
   poses = route.through(@aircraft, @pose, planner.waypoints(@aircraft, @pose, pose.parked))
-  @motion = :moving(Move { purpose: :park, poses: Frozen.of(poses) })
-  @has_park_order = false
+  @set_off(:park, poses)
 }
 
 fn Bridge.nudge(edit self, nudge: Nudge) {
@@ -554,7 +551,18 @@ fn Bridge.nudge(edit self, nudge: Nudge) {
   }
 
   poses = route.through(@aircraft, @pose, [goal])
-  @motion = :moving(Move { purpose: :nudge, poses: Frozen.of(poses) })
+  @set_off(:nudge, poses)
+}
+
+// Starts along a route that has been checked. Leaving the door uses up any order to park.
+fn Bridge.set_off(edit self, purpose: Purpose, take poses: List<Pose>) {
+  proved require @is_free_to_move()
+  proved require poses.first() == @pose and route.is_safe(@aircraft, poses)
+  proved require if purpose is :dock(berth) {
+    serves(berth, @aircraft) and poses.last() is some(end) and is_at(end, berth)
+  }
+
+  @motion = :moving(Move { purpose, poses: Frozen.of(poses) })
   @has_park_order = false
 }
 
@@ -628,17 +636,18 @@ fn Bridge.check_no_flight(self) {
   if @stage.is_open() { fail Refusal.flight_open }
 }
 
-fn Bridge.check_not_in_use(self) {
-  if @stage is :begun(_) { fail Refusal.in_use }
+fn Bridge.check_may_move(self) {
+  @check_not_locked()
+  @check_ready_to_start()
 }
 
-fn Bridge.check_not_blocked(self) {
+// These refuse a move ahead of any other reason.
+fn Bridge.check_not_locked(self) {
+  if @stage is :begun(_) { fail Refusal.in_use }
   if @is_blocked { fail Refusal.blocked }
 }
 
-fn Bridge.check_may_move(self) {
-  @check_not_in_use()
-  @check_not_blocked()
+fn Bridge.check_ready_to_start(self) {
   @check_doors_closed()
   if @motion is :moving(_) { fail Refusal.busy }
 }
