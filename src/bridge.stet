@@ -269,70 +269,23 @@ fn is_way_open(motion: Motion, at: Pose, load: Load, open_doors: Set<DoorId>) ->
 // ## Commands
 
 pub fn Bridge.obey(edit self, command: Command, outlines: [Outline]) fails Refusal {
+  // ### Any command
+
   // A command that's refused changes nothing.
   claim if fails { identical(self, old self) }
 
   // **Acceptance.** A command isn't refused without a reason.
   claim if (old self).must_accept(command, outlines) { succeeds }
 
-  // There's one move and one flight at a time, and an aircraft goes only while the bridge is parked
-  // or blocked.
-  claim if succeeds and command.is_move() { (old self).is_free_to_move() }
+  // There's one flight at a time, and an aircraft goes only while the bridge is parked or blocked.
   claim if succeeds and command is :select(_, _) | :depart | :open_flight(_) | :finish_flight {
     (old self).must_accept(command, outlines)
-  }
-
-  // A blocked gate refuses every move, ahead of any other reason.
-  claim if old @is_blocked and command.is_move() { fails :blocked }
-
-  // So does a flight that has begun, and any open flight refuses a departure.
-  claim if old @stage is :begun(_) and command.is_move() { fails :in_use }
-  claim if (old @stage).has_open_flight() and command is :depart { fails :flight_open }
-
-  // Nothing but a `finish` lets the bridge go once there may be people in it.
-  claim if old @stage is :begun(_) and command is not :finish_flight { @stage == old @stage }
-
-  // A flight is open until its `finish`. A boarding that had begun is then closed, until the next
-  // flight opens or the aircraft departs.
-  claim if succeeds {
-    match command {
-      :open_flight(opened) => @stage == Stage.waiting(opened).advanced(@is_walkable())
-      :finish_flight => if old @stage is :begun(finished) and finished.direction is :boarding {
-        @stage == :closed(finished.name)
-      } else {
-        @stage is :idle
-      }
-      :depart => @stage is :idle
-      else => @stage == (old @stage).advanced(@is_walkable())
-    }
-  }
-
-  // An order to park stands from when it's given until it's withdrawn or the bridge leaves the
-  // door.
-  claim if succeeds {
-    @has_park_order == match command {
-      :autopark_on => true
-      :autopark_off | :stop => false
-      else => old @has_park_order and @motion is :docked(_)
-    }
   }
 
   // Only time moves the bridge.
   claim @pose == old @pose
 
-  // A report on a door that the aircraft doesn't have is refused, and not silently dropped.
-  claim if succeeds and command is :open_door(door) | :close_door(door) {
-    has_door(@aircraft, door)
-  }
-
-  // Each door counts as open from when it's reported open until it's itself reported closed.
-  claim every door: DoorId {
-    @open_doors.has(door) == match command {
-      :open_door(reported) if reported == door => has_door(@aircraft, door)
-      :close_door(reported) if reported == door => false
-      else => (old @open_doors).has(door)
-    }
-  }
+  // ### The aircraft, its stop and its load
 
   // **Selecting.** The outline that the caller named is placed at the stop that they gave.
   claim if succeeds and command is :select(name, stop) {
@@ -358,6 +311,7 @@ pub fn Bridge.obey(edit self, command: Command, outlines: [Outline]) fails Refus
     present.stop == stop
   }
 
+  // Only a `select` brings an aircraft to the gate, and a `depart` empties it.
   claim if old @aircraft is none and command is not :select(_, _) { @aircraft is none }
   claim if succeeds and command is :depart { @aircraft is none }
 
@@ -370,6 +324,54 @@ pub fn Bridge.obey(edit self, command: Command, outlines: [Outline]) fails Refus
   // Its load is the latest one reported.
   claim if succeeds and command is :set_load(load) { @load == load }
   claim if command is not :set_load(_) | :select(_, _) { @load == old @load }
+
+  // ### Doors
+
+  // A report on a door that the aircraft doesn't have is refused, and not silently dropped.
+  claim if succeeds and command is :open_door(door) | :close_door(door) {
+    has_door(@aircraft, door)
+  }
+
+  // Each door counts as open from when it's reported open until it's itself reported closed.
+  claim every door: DoorId {
+    @open_doors.has(door) == match command {
+      :open_door(reported) if reported == door => has_door(@aircraft, door)
+      :close_door(reported) if reported == door => false
+      else => (old @open_doors).has(door)
+    }
+  }
+
+  // ### Flights
+
+  // A flight is open until its `finish`. A boarding that had begun is then closed, until the next
+  // flight opens or the aircraft departs.
+  claim if succeeds {
+    match command {
+      :open_flight(opened) => @stage == Stage.waiting(opened).advanced(@is_walkable())
+      :finish_flight => if old @stage is :begun(finished) and finished.direction is :boarding {
+        @stage == :closed(finished.name)
+      } else {
+        @stage is :idle
+      }
+      :depart => @stage is :idle
+      else => @stage == (old @stage).advanced(@is_walkable())
+    }
+  }
+
+  // Nothing but a `finish` lets the bridge go once there may be people in it.
+  claim if old @stage is :begun(_) and command is not :finish_flight { @stage == old @stage }
+
+  // Any open flight refuses a departure, ahead of any other reason.
+  claim if (old @stage).has_open_flight() and command is :depart { fails :flight_open }
+
+  // ### Moves
+
+  // There's one move at a time, and none while anything else holds the bridge where it is.
+  claim if succeeds and command.is_move() { (old self).is_free_to_move() }
+
+  // A blocked gate, or a flight that has begun, refuses every move ahead of any other reason.
+  claim if old @is_blocked and command.is_move() { fails :blocked }
+  claim if old @stage is :begun(_) and command.is_move() { fails :in_use }
 
   // **Setting off.** The bridge heads for where the caller sent it, and stops when it's told to.
   claim if succeeds {
@@ -399,6 +401,18 @@ pub fn Bridge.obey(edit self, command: Command, outlines: [Outline]) fails Refus
 
   // A repeated `dock` can't interrupt the passengers, or earn a second ready report.
   claim if old @motion is :docked(berth) and command == :dock(berth.door.name) { fails }
+
+  // ### The order to park
+
+  // An order to park stands from when it's given until it's withdrawn or the bridge leaves the
+  // door.
+  claim if succeeds {
+    @has_park_order == match command {
+      :autopark_on => true
+      :autopark_off | :stop => false
+      else => old @has_park_order and @motion is :docked(_)
+    }
+  }
 
   match command {
     :select(name, stop) => @select(find_outline(outlines, name), stop)
