@@ -8,8 +8,7 @@ import ./pose { Nudge, Pose }
 import ./refusal { Refusal }
 import ./route
 
-// How far the floor may be above or below the sill while people cross.
-const max_step_to_sill = 25
+part bridge/crossing, bridge/time
 
 // A report that names no door counts as one more, apart from all of the named ones.
 pub type DoorId = unnamed | named(Name)
@@ -56,11 +55,6 @@ pub type Activity =
   | parking
   | approaching(door: Name)
   | docked(door: Name, docking: Int)
-
-pub type Hazard = slope | step
-
-// Whether passengers may cross.
-pub type Crossing = yes | hold(Hazard) | not_docked
 
 pub type Bridge {
   pub readonly pose: Pose = pose.parked,
@@ -164,36 +158,6 @@ spec fn serves(berth: Berth, aircraft: Aircraft?) -> Bool {
     and planner.berth(present, berth.door) == berth
 }
 
-// The bridge is at a door, and its floor is within 25 mm of the sill. It slopes by at most 1 in 12,
-// both now and once it has reached the sill.
-pub spec fn is_safe_to_cross(motion: Motion, at: Pose, load: Load) -> Bool {
-  motion is :docked(berth)
-    and is_at(at, berth)
-    and (at.height - berth.door.sill(load)).abs() <= 25
-    and 12 * (at.height - 4000).abs() <= at.reach
-    and 12 * (berth.door.sill(load) - 4000).abs() <= at.reach
-}
-
-// People could walk all the way between the terminal and the cabin.
-pub spec fn Bridge.is_walkable(self) -> Bool {
-  is_safe_to_cross(@motion, @pose, @load)
-    and @motion is :docked(berth)
-    and @open_doors.has(:named(berth.door.name))
-}
-
-// Why a docked bridge can't be crossed. A floor that's already too steep comes before a step.
-pub spec fn Bridge.is_held_by(self, hazard: Hazard) -> Bool {
-  :docked(berth) = @motion else return false
-  sill = berth.door.sill(@load)
-  is_steep = 12 * (@pose.height - 4000).abs() > @pose.reach
-  will_be_steep = 12 * (sill - 4000).abs() > @pose.reach
-  has_step = (@pose.height - sill).abs() > 25
-  match hazard {
-    :slope => is_steep or (will_be_steep and not has_step)
-    :step => has_step and not is_steep
-  }
-}
-
 pub fn Bridge.new() -> Bridge { Bridge {} }
 
 fn Bridge.is_parked(self) -> Bool { @motion is :resting and @pose == pose.parked }
@@ -215,55 +179,6 @@ pub fn Bridge.activity(self) -> Activity {
     }
     :docked(berth) => :docked(berth.door.name, @dockings)
   }
-}
-
-pub fn Bridge.crossing(self) -> Crossing {
-  // **Crossing.** Passengers may cross exactly when it's safe.
-  claim (result is :yes) == is_safe_to_cross(@motion, @pose, @load)
-  claim every hazard: Hazard { (result == :hold(hazard)) == @is_held_by(hazard) }
-
-  crossing_at(@motion, @pose, @load)
-}
-
-pub fn Bridge.has_open_way(self) -> Bool { is_way_open(@motion, @pose, @load, @open_doors) }
-
-// The next three take a bridge's fields loose, because they're used partway through a change. Until
-// `note_crossing` has run, the bridge may break its type's claims, and such a value can't be passed
-// to any function, even as `self`. For a whole bridge, use `crossing` and `has_open_way`.
-
-// Ends each change that could let passengers across. The docking becomes ready if it's now safe to
-// cross, and a waiting flight begins if the way is open.
-fn note_crossing(
-  edit last_ready: Int,
-  edit stage: Stage,
-  docking: Int,
-  motion: Motion,
-  at: Pose,
-  load: Load,
-  open_doors: Set<DoorId>,
-) {
-  if crossing_at(motion, at, load) is :yes { last_ready = docking }
-  if stage is :waiting(waiting) and is_way_open(motion, at, load, open_doors) {
-    stage = :begun(waiting)
-  }
-}
-
-fn crossing_at(motion: Motion, at: Pose, load: Load) -> Crossing {
-  :docked(berth) = motion else return :not_docked
-  sill = berth.door.sill(load)
-  if not at.has_acceptable_slope() { return :hold(:slope) }
-  if (at.height - sill).abs() > max_step_to_sill { return :hold(:step) }
-
-  // The floor is about to reach the sill, so its slope has to be acceptable there too.
-  leveled = Pose { ..at, height: sill }
-  if leveled.has_acceptable_slope() { :yes } else { :hold(:slope) }
-}
-
-// The way is open if it's safe to cross, and the door that the bridge is at is open by name.
-fn is_way_open(motion: Motion, at: Pose, load: Load, open_doors: Set<DoorId>) -> Bool {
-  motion is :docked(berth)
-    and crossing_at(motion, at, load) is :yes
-    and open_doors.has(:named(berth.door.name))
 }
 
 // ## Commands
@@ -664,112 +579,4 @@ fn Bridge.check_not_locked(self) {
 fn Bridge.check_ready_to_start(self) {
   @check_doors_closed()
   if @motion is :moving(_) { fail Refusal.busy }
-}
-
-// ## Time
-
-pub fn Bridge.tick(edit self) {
-  // The other rules go by what callers have said of the aircraft, so time leaves that alone.
-  claim identical(@aircraft, old @aircraft)
-  claim identical(@open_doors, old @open_doors) and @load == old @load
-
-  // Time may begin a flight, and never ends one.
-  claim @stage == (old @stage).advanced(@is_walkable())
-
-  // Time never gives or drops an order to park, and never frees a docked bridge to carry one out.
-  claim @has_park_order == old @has_park_order
-  claim if old @motion is :docked(_) and @can_park() { (old self).can_park() }
-
-  // A resting bridge stays still.
-  claim if old @motion is :resting { identical(self, old self) }
-
-  // **Progress.** Each tick takes a move one pose further, and its last tick ends it at its goal.
-  claim if old @motion is :moving(move) {
-    if move.ticks_left() == 1 {
-      @has_finished(move)
-    } else {
-      @motion == :moving(Move { ..move, at: move.at + 1 })
-    }
-  }
-
-  // **Leveling.** A docked bridge stays docked, and closes on the sill by 10 mm a tick.
-  claim if old @motion is :docked(berth) {
-    spec sill = berth.door.sill(@load)
-    @motion == old @motion
-      and (@pose.height - sill).abs() == max((old @pose.height - sill).abs() - 10, 0)
-  }
-
-  // **No false start.** Once passengers may cross, the bridge's own movement never makes it unsafe.
-  claim if is_safe_to_cross(old @motion, old @pose, @load) {
-    is_safe_to_cross(@motion, @pose, @load)
-  }
-
-  match edit @motion {
-    :resting => {}
-    :docked(berth) => @pose = route.lift_toward(@pose, berth.door.sill(@load))
-    :moving(move) => {
-      if move.at + 1 < move.poses.size { move.at += 1 }
-      @pose = move.poses[move.at]
-      if move.at + 1 < move.poses.size { return }
-      match move.purpose {
-        :nudge | :park => @motion = :resting
-        :dock(berth) => {
-          @motion = :docked(berth)
-          @dockings += 1
-        }
-      }
-    }
-  }
-
-  note_crossing(edit @last_ready, edit @stage, @dockings, @motion, @pose, @load, @open_doors)
-}
-
-spec fn Bridge.has_finished(self, move: Move) -> Bool {
-  move.goal() == @pose and match move.purpose {
-    :dock(berth) => @motion == :docked(berth)
-    :nudge | :park => @motion is :resting
-  }
-}
-
-// ## Whole moves
-
-// The bridge once it has carried out a command, if no other command comes meanwhile. The server
-// doesn't call this, which is here to state what many ticks in a row do.
-pub fn Bridge.carried_out(self, command: Command, outlines: [Outline]) -> Bridge fails Refusal {
-  claim terminates
-
-  // **Arrival.** An accepted `dock` ends in a new docking at that door, with passengers let across.
-  claim if succeeds and command is :dock(name) {
-    result.activity() is :docked(door, docking)
-      and door == name
-      and docking == @dockings + 1
-      and result.crossing() is :yes
-  }
-
-  claim if succeeds and command is :park { result.activity() is :parked }
-  claim if succeeds and command is :nudge(nudge) { @pose.nudged(nudge) == result.pose }
-
-  var bridge = copy self
-  bridge.obey(command, outlines)
-  spec start = bridge
-  while bridge.motion is :moving(_) {
-    invariant if start.motion is :moving(first) {
-      if bridge.motion is :moving(move) {
-        move.purpose == first.purpose
-          and move.goal() == first.goal()
-          and bridge.dockings == @dockings
-      } else {
-        bridge.has_finished(first)
-          and if first.purpose is :dock(_) { bridge.dockings == @dockings + 1 }
-      }
-    } else {
-      identical(bridge, start)
-    }
-
-    decreases if bridge.motion is :moving(move) { move.ticks_left() } else { 0 }
-
-    bridge.tick()
-  }
-
-  bridge
 }
