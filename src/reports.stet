@@ -93,10 +93,6 @@ spec fn is_due(report: Report, before: Bridge, after: Bridge) -> Bool {
   }
 }
 
-spec fn is_about_crossing(report: Report) -> Bool {
-  report is :ready(_, _) | :resume(_) | :hold(_, _) | :undocked(_) | :notice(_)
-}
-
 // These two are for claims, which can't call a method that edits.
 fn obeyed(take bridge: Bridge, command: Command, outlines: [Outline]) -> Bridge? {
   bridge.obey(command, outlines) catch _ { return none }
@@ -182,7 +178,7 @@ fn Reporter.obey(edit self, command: Command, outlines: [Outline]) -> List<Repor
 
   before = copy @bridge
   @bridge.obey(command, outlines)
-  reports = between(before, @bridge)
+  reports = reports_between(before, @bridge)
   @history = proof_only(@history + reports)
   reports
 }
@@ -195,13 +191,13 @@ pub fn Reporter.tick(edit self) -> List<Report> {
 
   before = copy @bridge
   @bridge.tick()
-  reports = between(before, @bridge)
+  reports = reports_between(before, @bridge)
   @history = proof_only(@history + reports)
   reports
 }
 
 // A change of the notice comes after that change's other reports.
-fn between(before: Bridge, after: Bridge) -> List<Report> {
+fn reports_between(before: Bridge, after: Bridge) -> List<Report> {
   proved require can_follow(before, after)
   claim is_truthful(result, before, after)
   claim is_exact(result, before, after)
@@ -210,7 +206,8 @@ fn between(before: Bridge, after: Bridge) -> List<Report> {
     ready_count(result, docking) == if has_become_ready { 1 } else { 0 }
   }
 
-  bridge_news(before, after) + notice_news(before, after)
+  others = aircraft_and_motion_reports(before, after)
+  with_crossing_report(others, before, after) + notice_reports(before, after)
 }
 
 // What the reports rely on, of any one command or tick.
@@ -221,7 +218,63 @@ spec fn can_follow(before: Bridge, after: Bridge) -> Bool {
     and if after.aircraft?.stop == before.aircraft?.stop { after.is_blocked == before.is_blocked }
 }
 
-fn notice_news(before: Bridge, after: Bridge) -> List<Report> {
+fn aircraft_and_motion_reports(before: Bridge, after: Bridge) -> List<Report> {
+  proved require can_follow(before, after)
+  claim result.all(report => is_about_aircraft_or_motion(report))
+  claim every report: Report {
+    result.count(each => each == report)
+      == if is_due(report, before, after) and is_about_aircraft_or_motion(report) { 1 } else { 0 }
+  }
+
+  var reports = List<Report>()
+  has_new_stop = after.aircraft?.stop != before.aircraft?.stop
+  if has_new_stop and after.aircraft is some(arrival) {
+    reports.push(:selected(arrival.outline.name))
+  }
+
+  if before.aircraft is not none and after.aircraft is none { reports.push(:departed) }
+  reports.append(door_reports(after.open_doors, before.open_doors, is_open: true))
+  reports.append(door_reports(before.open_doors, after.open_doors, is_open: false))
+  if is_near_fuselage(after.aircraft, after.pose)
+      and not is_near_fuselage(after.aircraft, before.pose) {
+    reports.push(:slowing)
+  }
+
+  if after.activity() != before.activity() { reports.push(:activity(after.activity())) }
+  if has_new_stop and after.is_blocked { reports.push(:blocked) }
+  reports
+}
+
+spec fn is_about_aircraft_or_motion(report: Report) -> Bool {
+  report is :selected(_) | :blocked | :departed | :door(_, _) | :activity(_) | :slowing
+}
+
+// Reports each of `doors` that isn't among `others`.
+fn door_reports(doors: Set<DoorId>, others: Set<DoorId>, is_open: Bool) -> List<Report> {
+  claim result.all(report => report is :door(_, _))
+  claim every report: Report {
+    spec is_reported =
+      report is :door(door, state) and state == is_open and doors.has(door) and not others.has(door)
+    result.count(each => each == report) == if is_reported { 1 } else { 0 }
+  }
+
+  doors.difference(others).map(door => Report.door(door, is_open))
+}
+
+// Adds the report of any change in whether passengers may cross. A bridge is reported undocked
+// before it's reported moving, and docked before it's reported ready.
+fn with_crossing_report(take others: List<Report>, before: Bridge, after: Bridge) -> List<Report> {
+  if after.crossing() == before.crossing() { return others }
+  docking = after.dockings
+  match after.crossing() {
+    :not_docked => [Report.undocked(docking)] + others
+    :hold(hazard) => others + [Report.hold(docking, hazard)]
+    :yes if before.last_ready == docking => others + [Report.resume(docking)]
+    :yes => others + [Report.ready(docking, after.pose)]
+  }
+}
+
+fn notice_reports(before: Bridge, after: Bridge) -> List<Report> {
   claim result.all(report => report is :notice(_))
   claim every report: Report {
     result.count(each => each == report)
@@ -230,57 +283,4 @@ fn notice_news(before: Bridge, after: Bridge) -> List<Report> {
 
   shown = notice.shown(after)
   if notice.is_change(notice.shown(before), shown) { [:notice(shown)] } else { [] }
-}
-
-// A bridge is reported undocked before it's reported moving, and docked before it's reported ready.
-fn bridge_news(before: Bridge, after: Bridge) -> List<Report> {
-  proved require can_follow(before, after)
-
-  news = general_news(before, after)
-  if after.crossing() == before.crossing() { return news }
-  docking = after.dockings
-  match after.crossing() {
-    :not_docked => [Report.undocked(docking)] + news
-    :hold(hazard) => news + [Report.hold(docking, hazard)]
-    :yes if before.last_ready == docking => news + [Report.resume(docking)]
-    :yes => news + [Report.ready(docking, after.pose)]
-  }
-}
-
-// Everything that isn't about crossing.
-fn general_news(before: Bridge, after: Bridge) -> List<Report> {
-  proved require can_follow(before, after)
-  claim result.all(report => not is_about_crossing(report))
-  claim every report: Report {
-    result.count(each => each == report)
-      == if is_due(report, before, after) and not is_about_crossing(report) { 1 } else { 0 }
-  }
-
-  var news = List<Report>()
-  has_new_stop = after.aircraft?.stop != before.aircraft?.stop
-  if has_new_stop and after.aircraft is some(arrival) { news.push(:selected(arrival.outline.name)) }
-
-  if before.aircraft is not none and after.aircraft is none { news.push(:departed) }
-  news.append(door_news(after.open_doors, before.open_doors, is_open: true))
-  news.append(door_news(before.open_doors, after.open_doors, is_open: false))
-  if is_near_fuselage(after.aircraft, after.pose)
-      and not is_near_fuselage(after.aircraft, before.pose) {
-    news.push(:slowing)
-  }
-
-  if after.activity() != before.activity() { news.push(:activity(after.activity())) }
-  if has_new_stop and after.is_blocked { news.push(:blocked) }
-  news
-}
-
-// Reports each of `doors` that isn't among `others`.
-fn door_news(doors: Set<DoorId>, others: Set<DoorId>, is_open: Bool) -> List<Report> {
-  claim result.all(report => report is :door(_, _))
-  claim every report: Report {
-    spec is_news =
-      report is :door(door, state) and state == is_open and doors.has(door) and not others.has(door)
-    result.count(each => each == report) == if is_news { 1 } else { 0 }
-  }
-
-  doors.difference(others).map(door => Report.door(door, is_open))
 }
