@@ -50,6 +50,7 @@ pub type Bridge {
   pub readonly load: Load = 100,
   pub readonly stage: Stage = :idle,
   // An `autopark on` from this docking still stands. Any move from the door uses it up.
+  // autopark.stet decides when it sets the bridge off.
   pub readonly has_park_order: Bool = false,
   // How many times the bridge has reached a door, which is the latest docking's number.
   pub readonly dockings: Int = 0,

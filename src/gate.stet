@@ -45,7 +45,7 @@ pub fn State.reports_after(self, count: Int) -> List<Report>? {
 // Returns what the watchers are told of this command.
 pub fn obey(command: Command, outlines: [Outline]) -> List<Report> {
   shared_state.change(Gate, (state, tx) => {
-    reports = state.reporter.handle(command, outlines)
+    reports = state.reporter.obey_and_autopark(command, outlines)
     state.publish(edit tx, reports)
     reports
   })

@@ -7,6 +7,8 @@ import ./notice { Notice }
 import ./pose { Pose }
 import ./refusal { Refusal }
 
+part autopark
+
 pub type Report =
   | selected(Name)
   | blocked
@@ -58,13 +60,6 @@ spec fn is_exact(reports: [Report], before: Bridge, after: Bridge) -> Bool {
   }
 }
 
-// All the reports of one change, followed by all of the next one's.
-spec fn is_exact_in_turn(reports: [Report], before: Bridge, middle: Bridge, after: Bridge) -> Bool {
-  any split in 0..=reports.size {
-    is_exact(reports[..split], before, middle) and is_exact(reports[split..], middle, after)
-  }
-}
-
 spec fn is_due(report: Report, before: Bridge, after: Bridge) -> Bool {
   has_become_safe = is_safe(after) and not is_safe(before)
   has_new_stop = after.aircraft?.stop != before.aircraft?.stop
@@ -106,64 +101,7 @@ fn ticked(take bridge: Bridge) -> Bridge {
 
 pub fn Reporter.new() -> Reporter { Reporter { bridge: Bridge.new() } }
 
-// Obeys a command, and then any order to park. The park is a change of its own, so its reports come
-// after all of the command's.
-pub fn Reporter.handle(edit self, command: Command, outlines: [Outline]) -> List<Report>
-    fails Refusal {
-  claim if succeeds { @history == old @history + result }
-
-  // **An ordinary park.** An order does and reports just what a `park` after the command would.
-  claim if obeyed(old @bridge, command, outlines) is some(commanded) {
-    if commanded.has_park_order
-        and not commanded.stage.has_open_flight()
-        and obeyed(commanded, :park, outlines) is some(parking) {
-      succeeds
-        and identical(@bridge, parking)
-        and is_exact_in_turn(result, old @bridge, commanded, parking)
-    } else {
-      succeeds and identical(@bridge, commanded) and is_exact(result, old @bridge, commanded)
-    }
-  } else {
-    fails and identical(self, old self)
-  }
-
-  spec was_docked = old @bridge.motion is :docked(_)
-  spec is_ordered = was_docked
-    and (command is :autopark_on
-      or (old @bridge.has_park_order and command is not :autopark_off | :stop))
-
-  // **No order is forgotten,** or kept waiting once no flight is open and the bridge can park.
-  claim if is_ordered { @bridge.has_park_order or @bridge.motion is :moving(_) }
-  claim if succeeds and @bridge.has_park_order {
-    @bridge.stage.has_open_flight() or not @bridge.can_park()
-  }
-
-  // **No surprise.** The bridge leaves a door only if it's told to, and never while someone may be
-  // in a doorway or the tunnel.
-  claim if was_docked and @bridge.motion is not :docked(_) {
-    (is_ordered or command.is_move())
-      and @bridge.open_doors.is_empty()
-      and (old @bridge.stage is not :begun(_) or command is :finish_flight)
-  }
-
-  // **No flight is left behind.** While one is open, begun or not, only a caller's own move takes
-  // the bridge from the door.
-  claim if was_docked and @bridge.stage.has_open_flight() and not command.is_move() {
-    @bridge.motion == old @bridge.motion
-  }
-
-  reports = @obey(command, outlines)
-
-  // Even a flight that hasn't begun may have people in the tunnel, if its door wasn't named.
-  if not @bridge.has_park_order or @bridge.stage.is_open() { return reports }
-
-  // Whatever would refuse a caller's `park` leaves the order standing, for the next command to try.
-  park_reports = @obey(:park, outlines) catch _ { return reports }
-  spec both = reports + park_reports
-  prove both[..reports.size] == reports and both[reports.size..] == park_reports
-  reports + park_reports
-}
-
+// Obeys just this command. Other modules call `obey_and_autopark`, so that no order is passed over.
 fn Reporter.obey(edit self, command: Command, outlines: [Outline]) -> List<Report> fails Refusal {
   claim if succeeds { @history == old @history + result }
   claim if succeeds { is_truthful(result, old @bridge, @bridge) }

@@ -2,7 +2,7 @@ import ./aircraft { Stop }
 import ./samples
 
 fn Reporter.accept(edit self, command: Command) -> List<Report> {
-  @handle(command, [samples.outline("E175")]) catch refusal { panic("{refusal.name}") }
+  @obey_and_autopark(command, [samples.outline("E175")]) catch refusal { panic("{refusal.name}") }
 }
 
 // Long enough for any move here, and for the floor to settle.

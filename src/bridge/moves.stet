@@ -85,7 +85,7 @@ fn Bridge.end_move(edit self) {
   if @motion is :moving(_) { @motion = :resting }
 }
 
-// ## The order to park
+// ## The order to park, which autopark.stet carries out
 
 fn Bridge.give_park_order(edit self) {
   if @motion is not :docked(_) { fail Refusal.not_docked }
