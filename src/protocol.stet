@@ -1,4 +1,4 @@
-// The words on the wire: how a line is read as a request, and how replies are written.
+// The words on the wire: how a line is read as a request, and how replies and events are written.
 import ./aircraft { Coordinate, Skew, Stop }
 import ./bridge { Activity, Bridge, Command, Crossing }
 import ./clearance
@@ -6,6 +6,7 @@ import ./fleet { Door, Load, Name, Outline }
 import ./flight { Flight }
 import ./notice { Delay, Notice }
 import ./pose { Degrees, Pose }
+import ./refusal { Refusal }
 import ./reports { Report }
 
 // Which events a watcher is sent.
@@ -14,6 +15,24 @@ pub type Feed = everything | notices
 pub type Request = fleet | status | notice | watch(Feed) | command(Command)
 
 pub type BadLine = unknown_command | usage(Text)
+
+// The answer to one line, after which the connection stays open.
+pub type Reply = done | blocked | fields(Text) | refused(Refusal) | bad_line(BadLine)
+
+pub table Reply.is_ok(self) -> Bool {
+  :done or :blocked or :fields(_) => true
+  :refused(_) or :bad_line(_)     => false
+}
+
+// Why the server ends a connection, and the last line that it sends.
+pub table Goodbye | line: Str {
+  unknown_command | "error unknown_command: goodbye\n"
+  too_long        | "error too_long: goodbye\n"
+  behind          | "error behind: goodbye\n"
+  full            | "error full: too many callers\n"
+}
+
+// ## Reading
 
 table Verb | form: Str {
   fleet    | "fleet"
@@ -83,6 +102,21 @@ fn parse_stop(x: Str, y: Str, skew: Str) -> Stop? {
   }
 }
 
+// ## Writing
+
+pub fn Reply.line(self) -> Text {
+  match self {
+    :done => "ok\n"
+    :blocked => "ok blocked\n"
+    :fields(fields) => "ok {fields}\n"
+    :refused(refusal) => "error {refusal.name}: {refusal.message}\n"
+    :bad_line(:usage(form)) => "error usage: {form}\n"
+    :bad_line(:unknown_command) => "error unknown_command: there's no such command\n"
+  }
+}
+
+pub fn event_line(report: Report) -> Text { "event {describe_report(report)}\n" }
+
 pub fn describe_fleet(outlines: [Outline]) -> Text {
   outlines.map(outline => "{outline.name}={list_names(outline.doors)}").join(" ")
 }
@@ -134,7 +168,7 @@ fn describe_delay(flight: Flight, delay: Delay) -> Text {
   "flight={flight.name} for={flight.direction.name} why={why}"
 }
 
-pub fn describe_report(report: Report) -> Text {
+fn describe_report(report: Report) -> Text {
   match report {
     :selected(aircraft) => "selected aircraft={aircraft}"
     :blocked => "blocked"

@@ -6,7 +6,7 @@ import server/listener
 import ./fleet { Outline }
 import ./gate { Gate }
 import ./notice
-import ./protocol { Feed }
+import ./protocol { Feed, Goodbye, Reply, Request }
 
 const max_line_size = 256
 
@@ -25,6 +25,9 @@ pub const options: listener.Options = listener.Options {
 // before it began, and those that it has been sent or that its feed left out.
 type Caller { reports_seen: Int? = none, feed: Feed = :everything, has_had_ok: Bool = false }
 
+// What the server does about a line.
+type Response = nothing | reply(Reply) | hang_up(Goodbye)
+
 pub fn handle_connection(edit connection: listener.Connection, outlines: [Outline]) {
   var caller = Caller {}
   loop {
@@ -32,13 +35,20 @@ pub fn handle_connection(edit connection: listener.Connection, outlines: [Outlin
     line = connection.read_line_or(max_line_size, gate.report_added, () => caller.has_news())
 
     // Nothing waits between these two, so a reply is never newer than a report that follows it.
-    news = caller.take_news() else return connection.send("error behind: goodbye\n")
-    reply = if line is some(bytes) { caller.reply(bytes.utf8_lossy(), outlines) } else { "" }
+    news = caller.take_news() else return connection.send(Goodbye.behind.line)
+    response: Response = if line is some(bytes) {
+      caller.respond(bytes.utf8_lossy(), outlines)
+    } else {
+      :nothing
+    }
 
     connection.send(news)
-    text = reply else return connection.send("error unknown_command: goodbye\n")
-    connection.send(text)
-    if text.starts_with("ok") { caller.has_had_ok = true }
+    match response {
+      :nothing => {}
+      :reply(reply) => connection.send(reply.line())
+      :hang_up(goodbye) => return connection.send(goodbye.line)
+    }
+
     if caller.reports_seen is not none { connection.idle_timeout = forever }
   }
 }
@@ -53,23 +63,26 @@ fn Caller.take_news(edit self) -> Text? {
   var reports = try shared_state.read(Gate, state => state.reports_after(seen))
   @reports_seen = seen + reports.size
   if @feed is :notices { reports.retain(report => report is :notice(_)) }
-  reports.map(report => "event {protocol.describe_report(report)}\n").join("")
+  reports.map(report => protocol.event_line(report)).join("")
 }
 
-// Returns none for an unknown command before any `ok`, when the caller may be speaking some other
-// protocol.
-fn Caller.reply(edit self, line: Str, outlines: [Outline]) -> Text? {
-  if line.is_blank() { return "" }
+fn Caller.respond(edit self, line: Str, outlines: [Outline]) -> Response {
+  if line.is_blank() { return :nothing }
   request = protocol.parse(line) catch bad {
-    return match bad {
-      :usage(form) => "error usage: {form}\n"
-      :unknown_command if @has_had_ok => "error unknown_command: there's no such command\n"
-      :unknown_command => none
-    }
+    // Until its first `ok`, the caller may be speaking some other protocol. Hanging up here is what
+    // keeps a web page from commanding the bridge.
+    if bad is :unknown_command and not @has_had_ok { return :hang_up(:unknown_command) }
+    return :reply(:bad_line(bad))
   }
 
+  reply = @answer(request, outlines)
+  if reply.is_ok() { @has_had_ok = true }
+  :reply(reply)
+}
+
+fn Caller.answer(edit self, request: Request, outlines: [Outline]) -> Reply {
   match request {
-    :fleet => "ok {protocol.describe_fleet(outlines)}\n"
+    :fleet => :fields(protocol.describe_fleet(outlines))
     :status => shared_state.read(Gate, state => status_reply(state))
     :notice => shared_state.read(Gate, state => notice_reply(state))
     :watch(feed) => {
@@ -80,34 +93,31 @@ fn Caller.reply(edit self, line: Str, outlines: [Outline]) -> Text? {
       reply
     }
     :command(command) => {
-      reports = gate.obey(command, outlines) catch refusal {
-        return "error {refusal.name}: {refusal.message}\n"
-      }
-
-      if reports.has(:blocked) { "ok blocked\n" } else { "ok\n" }
+      reports = gate.obey(command, outlines) catch refusal { return :refused(refusal) }
+      if reports.has(:blocked) { :blocked } else { :done }
     }
   }
 }
 
-fn watch_reply(state: gate.State, feed: Feed) -> Text {
+fn watch_reply(state: gate.State, feed: Feed) -> Reply {
   match feed {
     :everything => status_reply(state)
     :notices => notice_reply(state)
   }
 }
 
-fn status_reply(state: gate.State) -> Text {
-  "ok {protocol.describe_status(state.reporter.bridge)}\n"
+fn status_reply(state: gate.State) -> Reply {
+  :fields(protocol.describe_status(state.reporter.bridge))
 }
 
-fn notice_reply(state: gate.State) -> Text {
-  "ok {protocol.describe_notice(notice.shown(state.reporter.bridge))}\n"
+fn notice_reply(state: gate.State) -> Reply {
+  :fields(protocol.describe_notice(notice.shown(state.reporter.bridge)))
 }
 
 pub fn send_goodbye(socket: net.Conn, reason: listener.EndReason) {
   match reason {
-    :full => _ = Net.write(socket, "error full: too many callers\n")
-    :too_long => _ = Net.write(socket, "error too_long: goodbye\n")
+    :full => _ = Net.write(socket, Goodbye.full.line)
+    :too_long => _ = Net.write(socket, Goodbye.too_long.line)
     :draining | :idle | :stopped(_) | :closed | :aborted => {}
   }
 }
