@@ -12,6 +12,12 @@ fn find_outline(outlines: [Outline], name: Name) -> read Outline {
 // whatever we answer, so it's never refused for being too close.
 fn Bridge.select(edit self, outline: Outline, stop: Stop) {
   claim succeeds == (old self).can_select(outline, stop)
+  claim if succeeds {
+    @aircraft is some(arrival)
+      and arrival.outline == outline
+      and arrival.stop == stop
+      and @motion == if old @motion is :moving(_) { :resting } else { old @motion }
+  }
 
   if @aircraft is some(present) {
     is_correction = outline == present.outline and stop != present.stop
