@@ -1,39 +1,96 @@
 # Passenger boarding bridge
 
-A TCP server that plays the boarding bridge at one gate, so that boarding notices can follow it.
-Callers say which aircraft has arrived and where it stopped, and then dock the bridge or nudge it by
-hand. It plans a way around the wings and engines, slows near the fuselage, follows the sill as the
-cabin empties, reports when passengers may cross, and keeps the notice that the gate's screens show.
+This program plays the passenger boarding bridge at one airport gate, so that an airline's boarding
+notices can follow what the bridge is really doing. It's a TCP server that takes one command on each line.
+
+Callers tell it which aircraft has arrived and where it stopped, and then ask it to dock at a door. It
+plans a way around the wings and engines, and slows down near the fuselage. Once it has docked, it
+reports when passengers may cross, and keeps its floor level with the door's sill as the cabin empties.
+It also keeps the notice that the gate's screens show.
+
+## Running it
+Build the server, and start it with the sample fleet of three aircraft:
 
     stet build
     tmp/main --listen 127.0.0.1:9000 --fleet fleet.json --speed 10
 
-A docking takes about a minute, and `--speed` runs the bridge up to 100 times faster. There's no
-sign-in, so listen only where every caller is trusted. Connect with something like
-`nc 127.0.0.1 9000`, and type the lines that are marked `>`:
+A real docking takes about a minute. `--speed 10` runs the bridge ten times faster, and the most is 100.
+There's no sign-in, so listen only where every caller is trusted.
+
+## A whole turn
+A *turn* is an aircraft's stay at the gate, from its arrival until it departs. To follow this one,
+connect from another terminal with something like `nc 127.0.0.1 9000`. Type each line that's marked `>`,
+without the mark. Where a line begins with `#`, wait for the events below it before you go on.
+
+First ask to be sent every event. Then say that an A320 has stopped with its nose 15 m out from the
+bridge's pivot and 18 m to its left, and that the passengers of flight BA431 are waiting to get off.
 
     > watch
     ok bridge=parked cross=no swing=0.00 reach=12000 height=4000 slope=0.00
     > select A320 15000 18000 0
     ok
     event selected aircraft=A320
+    > deplane BA431
+    ok
+    event notice show=wait flight=BA431 for=deplaning why=bridge
+
+Driving straight out would come too close to the wing, so that's refused. `dock` finds its own way to
+the front door, L1.
+
     > nudge reach 30000
     error wing_clearance: the move would enter the clearance around a wing
     > dock L1
     ok
     event approaching at=L1
+    event notice show=wait flight=BA431 for=deplaning why=approaching eta=68
+    # Wait about 7 seconds, for `ready`.
     event slowing
     event docked at=L1 docking=1
     event ready docking=1 swing=35.90 reach=24689 height=3380 slope=-2.51
-    > door open
+    event notice show=wait flight=BA431 for=deplaning why=door
+
+Report the door open by its name, and the notice lets the passengers off. As the cabin empties, the sill
+rises, and the notice holds them back until the floor has caught up. The bridge can't be moved until
+`finish` says that the last of them is through.
+
+    > door open L1
     ok
-    event door open
+    event door open at=L1
+    event notice show=deplaning flight=BA431
     > load 0
     ok
     event hold docking=1 reason=step
+    event notice show=paused flight=BA431 for=deplaning why=step
+    # Wait a moment, for `resume`.
     event resume docking=1
+    event notice show=deplaning flight=BA431
     > park
-    error door_open: the aircraft's door is open
+    error in_use: there may be people in the tunnel
+    > finish
+    ok
+    event notice show=none
+
+Board the next flight, shut the door and park the bridge. The aircraft can then leave.
+
+    > board BA432
+    ok
+    event notice show=boarding flight=BA432
+    > finish
+    ok
+    event notice show=closed flight=BA432
+    > door closed L1
+    ok
+    event door closed at=L1
+    > park
+    ok
+    event undocked docking=1
+    event parking
+    # Wait about 7 seconds, for `parked`.
+    event parked
+    > depart
+    ok
+    event departed
+    event notice show=none
 
 ## The gate
 Lengths are whole millimeters, and angles are degrees with up to two places. The origin is the
