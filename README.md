@@ -147,8 +147,9 @@ approach first retracts as far as it needs to swing and lift away from the fusel
 docking, with its own `ready`.
 
 **Doors.** Each stays open until it's itself reported closed, and the reports that name none count as
-one more door. While any is open, every move is refused and `status` has `door=open`. It also lists
-the named ones in the fleet file's order, as `open=L1,L2`. Saying what's already so gives no event.
+one more door. `door open` is accepted wherever the bridge is, and stops any move. While any door is
+open, every move is refused and `status` has `door=open`. It also lists the named ones in the fleet
+file's order, as `open=L1,L2`. Saying what's already so gives no event.
 
 **A blocked gate.** An empty gate accepts any aircraft in the fleet, wherever the bridge is. If its
 stop leaves the retracted bridge no room to swing, or the bridge stands closer to it than a move may
@@ -220,101 +221,123 @@ Each of these is as intended, and callers have to allow for it.
   mistyped one right.
 
 ## What's proved
-These hold for any outlines and any commands, in any order, until the server stops. A restart forgets
-the aircraft, its open doors, the flight and any order to park. They go by what callers have reported,
-so they don't protect an aircraft whose `select` was refused, such as one that isn't in the fleet.
+The compiler proves the statements below for any aircraft's outline, and for any commands in any order.
+They go by what callers have reported, so they don't protect an aircraft whose `select` was refused,
+such as one that isn't in the fleet. They hold until the server stops, since a restart forgets the
+aircraft, its open doors, the flight and any order to park.
 
-A *tick* is a tenth of a second of the bridge's time, a *pose* is its swing, reach and height, and a
-*berth* is where it stands to serve a door. Most of the claims are in src/bridge.stet, src/notice.stet
-and src/reports.stet, and `stet prove --list-claims` lists them.
+They use these words:
+- A *move* is a `dock`, a `nudge` or a `park`.
+- A *tick* is a tenth of a second of the bridge's time.
+- A *pose* is where the bridge is, given by its swing, reach and height.
+- It's *safe to cross* when the bridge is docked, its floor is within 25 mm of the sill, and the floor
+  slopes by at most 1 in 12, both now and once it has reached the sill.
 
 **Keeping safe**
-- From when any door is reported open until that same door is reported closed, the bridge doesn't
-  retract, extend, swing or undock.
-- Nor does it from when a notice first shows a flight as boarding or deplaning, until its `finish`.
-  Each move is then refused as `in_use`. A `door open` that names no door never starts this protection.
-- The bridge only moves between poses that have passed the clearance check, which measures its distance
-  from the fuselage and from each wing and engine. That check is made at run time: when an aircraft
-  arrives or its stop is corrected, and for every tick of a move before the move starts.
-- The gate is blocked exactly when the bridge's pose fails that check, or the stop is measured to leave
-  no room to swing. The bridge then doesn't move at all, and each move is refused as `blocked`.
-- No tick moves the bridge further than its speed allows in a tenth of a second. That speed is the
-  slow one wherever it's measured to be within 2000 of the fuselage.
+- Once a door is reported open, the bridge doesn't retract, extend, swing or undock until that same door
+  is reported closed.
+- Once the notice has shown a flight as boarding or deplaning, the bridge doesn't retract, extend, swing
+  or undock until that flight's `finish`. Meanwhile every move is refused as `in_use`. A `door open` that
+  names no door never starts this protection.
+- The bridge only moves from and to poses that pass the clearance check, which measures how far it is
+  from the fuselage and from each wing and engine. The server makes that check as it runs. It checks the
+  bridge's pose when an aircraft arrives or its stop is corrected, and it checks every tick of a move
+  before the move starts.
+- The gate is blocked exactly when the bridge's pose fails that check, or the aircraft is measured to
+  leave the bridge no room to swing. At a blocked gate the bridge doesn't move at all, and every move is
+  refused as `blocked`.
+- The bridge never goes further in one tick than its speed allows. It keeps to the slow speed wherever
+  it's measured to be within 2000 mm of the fuselage.
 
-**Doing as it's told**
-- `select` puts the named outline at the given stop, where it stays until it departs or its stop is
-  corrected.
-- With an aircraft at the gate, `select` is accepted exactly when it names that aircraft, its figures
-  differ and the bridge isn't docked. Every move and docking then goes by the new stop, and the doors,
-  load and flight are as they were.
-- A docking is at the berth that's worked out for the named door of that aircraft, and goes by that
-  door's sill. A docked bridge closes on the sill at full lifting speed until it's level.
-- Every tick takes a move one step further, until it ends or a `stop`, `door open` or `select` is
-  accepted. Each of those stops it at once, and a stopped or parked bridge stays still.
-- If no other command comes meanwhile, an accepted `dock` ends docked and safe to cross, a `park` ends
-  parked, and a `nudge` ends with its one axis moved by just that amount.
-- A `nudge` never overshoots or moves another axis on its way, so it can't go around anything.
-- If the bridge is lined up, a `dock` never retracts or swings it, and extends it only once its floor
-  is at the height that the sill had when the `dock` was given.
-- A `dock` is refused if the bridge is already docked at that door.
-- With no door open, no block, no flight that has begun and no move under way, a move within the
-  bridge's travel is accepted if its way passes the clearance check. For `dock` and `park`, it's enough
-  that retracting fully, swinging and extending would. A `dock` also needs an acceptable slope, and a
-  door that it isn't docked at.
-- `stop` is always accepted. Whenever there's an aircraft, so are `load` and a `door` that names one of
-  its doors, or none. An empty gate accepts a `select` of any aircraft in the fleet. An aircraft may
-  `depart` exactly when no flight or door is open, and the bridge is parked or the gate is blocked.
-- A flight may open exactly when there's an aircraft and no open flight, and `finish` is accepted
-  exactly when a flight is open. Nothing else ends a flight. Neither moves or stops the bridge,
-  except by setting off an order to park.
-- A refused command changes nothing.
+**The aircraft and its flights**
+- An empty gate accepts a `select` of any aircraft in the fleet, and places that aircraft at the stop
+  that was given. It stays there until it departs or its stop is corrected.
+- While an aircraft is at the gate, a `select` is accepted only as a correction. That's exactly when it
+  names the same aircraft, its figures are different, and the bridge isn't docked.
+- After a correction, every move and docking goes by the new stop. The doors, the load and the flight
+  stay as they were.
+- While an aircraft is at the gate, `load` is always accepted. So are `door open` and `door closed`, if
+  they name one of its doors or name no door.
+- A flight may be opened exactly when an aircraft is at the gate and no other flight is open.
+- `finish` is accepted exactly when a flight is open, and nothing else ends a flight.
+- Opening or finishing a flight doesn't move or stop the bridge, except that a `finish` may let an order
+  to park go ahead.
+- The aircraft may `depart` exactly when no flight is open, no door is open, and either the bridge is
+  parked or the gate is blocked.
+
+**Moves**
+- A move isn't refused without a reason. It's accepted whenever all of these are true:
+  - No door is open, the gate isn't blocked, no flight has begun, and no other move is under way.
+  - Its goal is within the bridge's travel.
+  - Its way passes the clearance check. For a `dock` or a `park`, it's enough that the long way round
+    would pass, which is to retract fully, swing and extend.
+  - For a `dock`, the aircraft has that door, the bridge isn't docked at it, and the floor wouldn't be
+    too steep there.
+- A `dock` at the door where the bridge is already docked is always refused.
+- A command of any kind that's refused changes nothing.
+- A move goes one step further at every tick until it ends. An accepted `stop`, `door open` or `select`
+  ends it at once, and `stop` is always accepted. A bridge that's stopped or parked stays still.
+- An accepted move arrives, if no other command comes meanwhile. After a `dock`, the bridge is docked and
+  it's safe to cross. After a `park`, it's parked. After a `nudge`, that one axis has moved by just the
+  amount that was asked for.
+- A `nudge` never overshoots, and never moves another axis on its way, so it can't go around anything.
+- The bridge docks at the place that's worked out for the door that was named, on the aircraft that's at
+  the gate. It then moves its floor toward that door's sill, at full lifting speed, until they're level.
+- A bridge that's lined up with a door docks there without retracting or swinging. It doesn't extend
+  until its floor is at the height that the sill had when the `dock` was given.
 
 **The order to park**
-- `autopark on` is accepted exactly when the bridge is docked, and `autopark off` always is.
-- An order stands until the bridge leaves the door, or an `autopark off` or a `stop` withdraws it, and
-  no longer. Nothing but `autopark on` gives one.
-- The bridge leaves a door only for a `dock`, a `nudge`, a `park` or an order from that same docking.
-- An order never sets the bridge off while a flight is open, begun or not. A flight that opens after
-  the bridge has set off doesn't stop it.
-- With an order standing, the bridge starts to park as soon as every door is shut and no flight is
-  open, provided that it's clear to retract fully and swing. That it always is clear is only tested.
-- That park makes the same move, and gives the same reports, as a `park` sent straight after the
-  command that set it off. Its reports come after that command's.
+- `autopark on` is accepted exactly when the bridge is docked, and nothing else gives an order.
+  `autopark off` is always accepted.
+- An order ends when the bridge leaves the door, or when an `autopark off` or a `stop` withdraws it. It
+  ends at no other time.
+- The bridge leaves a door only because a caller sent a move, or because an order was given during that
+  same docking.
+- An order never sets the bridge off while a flight is open, whether or not the flight has begun. A
+  flight that opens after the bridge has set off doesn't stop it.
+- While an order stands, the bridge starts to park as soon as every door is shut and no flight is open.
+  The proof assumes that the bridge has room to retract fully and swing. That it always has is only tested.
+- A bridge that parks itself makes the same move, and gives the same events, as if a caller had sent
+  `park` straight after the command that set it off. Those events come after that command's own.
 
-**Reporting**
-- No docking has two ready reports, and one that's safe to cross has had its one.
-- `ready` or `resume` is reported exactly when crossing becomes safe: the bridge is docked, within 25
-  of the sill, and not too steep. `hold` or `undocked` is reported whenever it stops being safe.
-- Once passengers may cross, only a command can end that. The bridge's own leveling never does.
-- `ready`, `resume`, `hold` and `undocked` carry their docking's number, and `ready` gives the bridge's
-  real pose.
-- `hold` gives the true reason, and comes again if the reason changes. It's `step` if the floor is over
-  25 from the sill and isn't yet too steep, and otherwise `slope`.
-- Each change gives the reports that the table of events calls for, once each, and no others.
+**Events**
+- No docking is reported `ready` twice. If it's safe to cross, the docking has been reported `ready`.
+- `ready` or `resume` is reported exactly when it becomes safe to cross. Whenever it stops being safe,
+  `hold` or `undocked` is reported.
+- Once it's safe to cross, only a command can make it unsafe. The bridge's own leveling never does.
+- `ready`, `resume`, `hold` and `undocked` each carry the right docking's number, and `ready` gives the
+  bridge's real pose.
+- `hold` gives the true reason, and is reported again if the reason changes. The reason is `step` if the
+  floor is more than 25 mm from the sill and isn't yet too steep. Otherwise it's `slope`.
+- Each command or tick gives exactly the events that the table of events calls for, and gives each once.
 
 **The notice**
-- It shows a flight as boarding or deplaning exactly while that flight is open, it's safe to cross, and
-  the bridge's own door is open by name.
-- Otherwise it's the one in the table of notices, with the right flight and the first reason that
-  applies. An `eta` is the ticks that are left until the bridge docks, at ten a second, rounded up.
-- Each change of the notice is reported once, with the new notice, and it's reported at no other time.
+- The notice shows a flight as boarding or deplaning exactly while three things are true: that flight is
+  open, it's safe to cross, and the door that the bridge is docked at has been reported open by name.
+- At any other time it shows what the table of notices says, with the right flight and the first reason
+  that applies.
+- An `eta` is the number of ticks that are left until the bridge docks, divided by ten and rounded up.
+- Each change of the notice is reported once, with the new notice. It's reported at no other time.
+
+`stet prove --list-claims` lists the claims behind these statements. Most of them are in src/bridge.stet,
+src/bridge/, src/autopark.stet, src/notice.stet and src/reports.stet.
 
 ## What's only tested
-The proofs stop at these.
-- **The geometry,** which is in floating point: where an outline's shapes and berths lie, the
-  distances that are measured from them, whether a door is within the bridge's travel, whether a stop
-  leaves room to swing, and the way between two ticks. So it's also only tested that retracting is
-  always clear, and hence that the bridge can always park. The tests compare it with a plain model,
-  src/plain.tests, on random outlines with up to 8 engines a side, which stand on either side of the
-  bridge and face any way.
-- **Smaller things about a move:** that it goes as fast as it may, that the sill moves evenly with the
-  load, which reason a refusal gives when it needn't be `blocked`, `in_use` or a `depart`'s
-  `flight_open`, how far an approach that isn't lined up backs out, and when the bridge is called
-  `nudging`, `parking` or `stopped`.
-- **The clock:** that ticks come ten a second, and so the bridge's speed in real time.
-- **Everything on a connection:** the text of requests, replies and events, the events' order and
-  their delivery to watchers, callers that act at once, and the limits on lines and on silence. So it's
-  only tested that a watcher gets each notice once and in order, even as it switches what it watches,
-  and that a typo doesn't cut off a caller who has had an `ok`.
-- **Starting up:** the options and the fleet file.
-- **That nothing panics.** The claims are about calls that return.
+The proofs don't cover the following, so tests do. `stet test --scripts` runs them.
+- **The geometry,** which is worked out in floating point. That includes where an aircraft's shapes lie,
+  where the bridge has to stand at a door and whether it can reach that far, and each distance that's
+  measured. It also includes whether a stop leaves room to swing, and the way between one tick's pose and
+  the next. So it's only tested that retracting is always clear, and that the bridge can always park from
+  a gate that isn't blocked. The tests compare the geometry with a plain model, in src/plain.tests. They
+  use random outlines with up to 8 engines a side, which stand on either side of the bridge and face any way.
+- **Smaller things about a move.** It's only tested that a move goes as fast as it may, that the sill
+  moves evenly with the load, and how far the bridge backs out when it isn't lined up. So is when the
+  bridge is called `nudging`, `parking` or `stopped`.
+- **Which reason a refusal gives.** Only `blocked`, `in_use` and a `depart`'s `flight_open` are proved.
+- **The clock.** It's only tested that ticks come ten a second, which sets the bridge's speed in real time.
+- **Everything on a connection.** That includes the text of requests, replies and events, the order of
+  one change's events, callers that act at once, and the limits on lines and on silence. So it's only
+  tested that a watcher gets each event once and in order, even as it switches what it watches, and that
+  a typo doesn't cut off a caller who has had an `ok`.
+- **Starting up,** which reads the options and checks the fleet file.
+- **That nothing panics.** The proofs say nothing about a command or a tick that does.
