@@ -46,7 +46,7 @@ fn Bridge.nudge(edit self, nudge: Nudge) {
 }
 
 // Starts along a route that has been checked. Leaving the door uses up any order to park.
-fn Bridge.set_off(edit self, purpose: Purpose, take poses: List<Pose>) {
+fn Bridge.set_off(edit self, take purpose: Purpose, take poses: List<Pose>) {
   proved require @is_free_to_move()
   proved require poses.first() == @pose and route.is_safe(@aircraft, poses)
   proved require if purpose is :dock(berth) {
